@@ -1,0 +1,30 @@
+// The tables. `stet test` checks every statement in the program against them.
+import server/db
+import server/idempotency_sql
+
+pub type Migrations {}
+
+// At startup the server runs any of these that it hasn't run before. To change a table, add a step
+// at the end, and never edit one that has run.
+pub Migrations is db.Schema {
+  steps = [
+    db.app_id("cf24e7182a7d70dc"),
+    idempotency_sql.create_table,
+    db.step(
+      "create_quote",
+      """
+        create table quote (
+          id bigserial primary key,
+          underlying text not null,
+          kind text not null check (kind in ('call', 'put')),
+          strike float8 not null check (strike > 0),
+          expiry date not null,
+          quoted_on date not null,
+          spot float8 not null check (spot > 0),
+          rate float8 not null,
+          dividend_yield float8 not null,
+          price float8 not null)
+        """,
+    ),
+  ]
+}

@@ -1,0 +1,30 @@
+// Helpers for the tests that run the real server beside an empty database.
+import json
+import server/db { Schema }
+import server/scenarios { TestClient, as_user }
+import server/test_db
+import ./database
+import ./main
+
+pub const admin_token: Str = "the admin's token for tests"
+
+pub fn with_server(scene: fn()) { test_db.run(main.main, database.Migrations.steps, scene) }
+
+pub fn admin() -> TestClient {
+  as_user("admin").with_header("authorization", "Bearer {admin_token}")
+}
+
+// A quote's JSON: a call struck at 100 with a spot of 100 and a rate of 5%. With a year to run, its
+// bounds are 4.877 and 100, and 10.450583572185565 is its price at a volatility of 20%.
+pub fn call_at(price: F64, underlying: Str = "ACME", expiry: Str = "2028-02-29") -> Text {
+  json.object()
+    .put("underlying", underlying)
+    .put("kind", "call")
+    .put("strike", 100)
+    .put("expiry", expiry)
+    .put("quoted_on", "2027-03-01")
+    .put("spot", 100)
+    .put("rate", 0.05)
+    .put("price", price)
+    .finish()
+}

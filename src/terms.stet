@@ -1,0 +1,28 @@
+// What an analyst or a script says about an option quote.
+import json { Json }
+import sql { Row }
+import time { Date }
+
+pub type Kind = call | put
+pub Kind is Json
+pub Kind is Row
+
+pub type Symbol = Text
+  where 1 <= it.char_count() <= 64 and it == it.trim(),
+    "must have 1 to 64 characters, and no space at either end"
+
+pub type Positive = F64 where it > 0.0, "must be above 0"
+
+// A European option on one unit of the underlying, and its price on the day `quoted_on`. The rate
+// and the yield are yearly and continuously compounded, so 0.05 is 5%.
+pub data Terms is Json, Row {
+  underlying: Symbol,
+  kind: Kind,
+  strike: Positive,
+  expiry: Date,
+  quoted_on: Date,
+  spot: Positive,
+  rate: F64,
+  dividend_yield: F64 = 0.0,
+  price: F64,
+}
