@@ -11,7 +11,8 @@ pub type Symbol = Text
   where 1 <= it.char_count() <= 64 and it == it.trim(),
     "must have 1 to 64 characters, and no space at either end"
 
-pub type Positive = F64 where it > 0.0, "must be above 0"
+pub type Finite = F64 where it.is_finite()
+pub type Positive = F64 where it.is_finite() and it > 0.0, "must be above 0"
 
 // A European option on one unit of the underlying, and its price on the day `quoted_on`. The rate
 // and the yield are yearly and continuously compounded, so 0.05 is 5%.
@@ -22,7 +23,7 @@ pub data Terms is Json, Row {
   expiry: Date,
   quoted_on: Date,
   spot: Positive,
-  rate: F64,
-  dividend_yield: F64 = 0.0,
-  price: F64,
+  rate: Finite,
+  dividend_yield: Finite = 0.0,
+  price: Finite,
 }

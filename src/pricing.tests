@@ -1,0 +1,46 @@
+import ./samples { Market, option, references }
+
+fn agrees(a: F64, b: F64) -> Bool { a.is_near(b, 1e-11 * b) }
+
+test "prices and bounds agree with references" {
+  for known in references() {
+    curve = Curve.of(known.terms)
+    expect agrees(curve.price_at(known.volatility), known.terms.price)
+    expect agrees(curve.lower_bound, known.lower_bound)
+    expect agrees(curve.upper_bound, known.upper_bound)
+  }
+}
+
+test "prices and bounds agree with the textbook's formula" (market: Market) {
+  curve = Curve.of(market.quoted_at(0.0))
+  volatility = market.volatility()
+  expect curve.price_at(volatility).is_near(market.textbook_price(volatility), 1e-11)
+  expect curve.lower_bound.is_near(market.textbook_price(1e-15), 1e-11)
+  expect curve.upper_bound.is_near(market.textbook_price(1e6), 1e-11)
+}
+
+test "the sensitivity to volatility is the textbook's vega" {
+  curve = Curve.of(option(:call, 100.0, 100.0, 365, 0.05))
+  expect dual.derivative(volatility => curve.time_value(volatility), 0.2).is_near(37.52403469, 1e-8)
+}
+
+test "the curve has flattened by the largest volatility, even with one day and a remote strike" {
+  curve = Curve.of(option(:call, 1e-100, 1e100, 1))
+  expect curve.is_in_range() and curve.time_value(max_volatility) == curve.upper_bound
+}
+
+test "an undiscounted intrinsic value is the difference as it's written" (
+  strike_cents: u32,
+  gain_cents: u16,
+) {
+  strike = F64.from_decimal(Int(strike_cents) + 1, -2)
+  spot = F64.from_decimal(Int(strike_cents) + 1 + gain_cents, -2)
+  gain = F64.from_decimal(gain_cents, -2)
+  expect Curve.of(option(:call, spot, strike, 30)).lower_bound == gain
+  expect Curve.of(option(:put, strike, spot, 30)).lower_bound == gain
+}
+
+expect difference_as_written(100.2, 100.0) == 0.2
+expect difference_as_written(1e30, 0.1) == 1e30
+
+expect not Curve.of(option(:call, 100.0, 100.0, 365, rate: each(-1e3, 1e3))).is_in_range()
