@@ -1,4 +1,5 @@
 // The Black-Scholes-Merton price of a European option, as a function of its volatility.
+import math { tau }
 import extra/dual { Elementary }
 import ./terms { Terms }
 
@@ -70,6 +71,15 @@ pub fn Curve.time_value<T: Elementary>(self, volatility: T) -> T {
   deviation = volatility * @years.sqrt()
   d1 = deviation * 0.5 - @log_distance() / deviation
   normal_cdf(d1) * @smaller - normal_cdf(d1 - deviation) * @larger
+}
+
+// A volatility to start a search from. Both estimates are too low, and that's the side from which
+// Newton's method doesn't overshoot.
+pub fn Curve.first_guess(self, price: F64) -> F64 {
+  share = (price - @lower_bound) / (@smaller * @larger).sqrt()
+  near_the_money = tau.sqrt() * share
+  far_from_it = @log_distance() / (-2.0 * share.ln()).sqrt()
+  near_the_money.max_ignoring_nan(far_from_it) / @years.sqrt()
 }
 
 // How far the strike is from the forward price.

@@ -1,0 +1,79 @@
+import ./samples { Market, option, references }
+import ./terms { Kind }
+
+test "reference prices give back their volatilities" {
+  for known in references() {
+    expect solve(known.terms) is :solved(volatility, _)
+      and volatility.is_near(known.volatility, 1e-7)
+  }
+}
+
+test "a market's price is solved, and reprices by the textbook's formula" (market: Market) {
+  price = Curve.of(market.quoted_at(0.0)).price_at(market.volatility())
+  if price < 1e-300 { return }  // A float this small has lost digits, or is 0.
+  expect solve(market.quoted_at(price)) is :solved(volatility, _)
+    and market.textbook_price(max(volatility, 1e-15)).is_near(price, 1.1e-9 * price)
+}
+
+// Bisection alone would take about 40.
+test "the sensitivity solves everyday quotes in a few steps" {
+  for strike in 50..=200 by 5 {
+    for days in [1, 7, 30, 365, 1825] {
+      for percent in [10, 30, 80] {
+        terms = option(:call, 100.0, F64(strike), days, 0.03)
+        price = Curve.of(terms).price_at(F64(percent) / 100.0)
+        if price < 0.01 { continue }
+        expect solve(Terms { ..copy terms, price }) is :solved(_, iterations) and iterations <= 10
+      }
+    }
+  }
+}
+
+test "a price is rejected just beyond a bound, and solved on it" (market: Market) {
+  curve = Curve.of(market.quoted_at(0.0))
+  (lower, upper) = (curve.lower_bound, curve.upper_bound)
+  expect solve(market.quoted_at(lower.nextafter(-1.0)))
+    == :rejected(:below_discounted_intrinsic_value)
+  expect solve(market.quoted_at(lower)) == :solved(0.0, 0)
+  expect solve(market.quoted_at(upper)) is :solved(_, _)
+  expect solve(market.quoted_at(upper.nextafter(1e300))) == :rejected(:above_upper_bound)
+}
+
+test "the intrinsic value is discounted" {
+  // A European put can be worth less than exercising it today would pay, and a call more.
+  expect solve(option(:put, 80.0, 100.0, 365, 0.05, price: 18.0)) is :solved(_, _)
+  expect solve(option(:call, 120.0, 100.0, 365, 0.05, price: 22.0))
+    == :rejected(:below_discounted_intrinsic_value)
+}
+
+expect solve(option(:call, 100.2, 100.0, 30, price: 0.2)) == :solved(0.0, 0)
+expect solve(option(:call, 100.0, 100.0, each(0, -1), price: 1.0)) == :rejected(:expired)
+expect solve(option(:put, 100.0, 100.0, 2_000_000, 0.5, price: 1.0)) == :rejected(:out_of_range)
+
+test "a search that reaches its limit gives no volatility" {
+  terms = option(:call, 100.0, 130.0, 90, price: 0.5)
+  :solved(_, needed) = solve(terms) else panic("it's solved")
+  expect solve(terms, limit: needed) is :solved(_, _)
+  expect solve(terms, limit: needed - 1) == :unconverged(needed - 1)
+}
+
+// At the money, the formula subtracts two numbers near 50, so it can't tell this price from 0.
+expect solve(option(:call, 100.0, 100.0, 365, price: 1e-20)) == :unconverged(100)
+
+test "any terms get an answer" (terms: Terms) { _ = solve(terms) }
+
+test "extreme terms inside their bounds get an answer" {
+  sizes = [1e-100, 1e-9, 1.0, 1.0000000001, 1e9, 1e100]
+  (kind, days) = (each(Kind.all), each(1, 365, 2_000_000))
+  for spot in sizes {
+    for strike in sizes {
+      terms = option(kind, spot, strike, days)
+      curve = Curve.of(terms)
+      for share in [0.0, 1e-320, 1e-200, 1e-12, 1e-3, 0.5, 0.999999] {
+        price = curve.lower_bound + share * (curve.upper_bound - curve.lower_bound)
+        outcome = solve(Terms { ..copy terms, price })
+        expect outcome is :solved(_, _) or (share < 1e-3 and outcome == :unconverged(100))
+      }
+    }
+  }
+}
