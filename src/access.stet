@@ -25,4 +25,7 @@ pub Quotes is row_ids.Table {
 }
 
 // The team has one book, and everyone who is signed in shares it.
-pub fn book(_: SignedIn<Text>) -> sql.Writable<Quotes, sql.Everyone> { Quotes.rows() }
+pub fn book(_: SignedIn<Text>) -> sql.Rows<Quotes> { Quotes.rows().read_only() }
+
+// package.stet lets only book.stet call this.
+pub fn writable_book(_: SignedIn<Text>) -> sql.Writable<Quotes, sql.Everyone> { Quotes.rows() }

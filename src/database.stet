@@ -23,7 +23,16 @@ pub Migrations is db.Schema {
           spot float8 not null check (spot > 0),
           rate float8 not null,
           dividend_yield float8 not null,
-          price float8 not null)
+          price float8 not null,
+          status text not null check (status in ('solved', 'rejected', 'unconverged')),
+          volatility float8 check (volatility >= 0 and volatility < 'infinity'),
+          reason text,
+          lower_bound float8,
+          upper_bound float8,
+          iterations integer not null,
+          constraint only_solved_has_volatility check ((status = 'solved') = (volatility is not null)),
+          constraint unsolved_has_reason check ((status = 'solved') = (reason is null)),
+          constraint rejected_before_iterating check (status <> 'rejected' or iterations = 0))
         """,
     ),
   ]

@@ -1,7 +1,7 @@
 // Helpers for the tests that run the real server beside an empty database.
 import json
 import server/db { Schema }
-import server/scenarios { TestClient, as_user }
+import server/scenarios { Reply, TestClient, as_user }
 import server/test_db
 import ./database
 import ./main
@@ -27,4 +27,8 @@ pub fn call_at(price: F64, underlying: Str = "ACME", expiry: Str = "2028-02-29")
     .put("rate", 0.05)
     .put("price", price)
     .finish()
+}
+
+pub fn float_at(reply: Reply, path: Str) -> F64 {
+  reply.json_at(path).to_float() else panic("it's a number")
 }

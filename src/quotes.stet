@@ -1,22 +1,22 @@
-// The routes that save quotes.
-import format { Flat }
-import json { Json }
-import sql { Row }
+// The routes that save quotes and show them one at a time.
 import server/db { Tx }
 import server/http { Created, SignedIn }
-import server/row
 import server/row_ids { Id }
 import server/verbs { Verbs }
 import ./access { Quotes }
+import ./book { Quote }
 import ./terms { Terms }
 
-pub fn add_routes(edit router: http.Router<Text>) { router.change("POST /quotes", add_quote) }
+pub fn add_routes(edit router: http.Router<Text>) {
+  router.change("POST /quotes", add_quote)
+  router.query("GET /quotes/:id", show_quote)
+}
 
-pub data Quote is Json, Row { id: Id<Quotes>, terms: Flat<Terms> }
-
+// A quote that can't be solved is saved too, so that a trader can find it and fix it.
 fn add_quote(caller: SignedIn<Text>, edit tx: Tx, new: Terms) -> Created<Quote> {
-  id = row.required(tx.execute_one<Id<Quotes>>("select nextval('quote_id_seq')"))
-  quote = Quote { id, terms: Flat(new) }
-  tx.insert(access.book(caller), quote)
-  Created(quote)
+  Created(book.add(edit tx, caller, new))
+}
+
+fn show_quote(caller: SignedIn<Text>, edit tx: Tx, id: Id<Quotes>) -> Quote {
+  book.find(edit tx, caller, id)
 }

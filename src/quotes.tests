@@ -1,6 +1,7 @@
 import keys { FakeKeys }
-import server/scenarios { anonymous }
-import ./desk { admin, admin_token, call_at, with_server }
+import server/scenarios { anonymous, kill, start }
+import server/test_db
+import ./desk { admin, admin_token, call_at, float_at, with_server }
 
 with scenarios
 
@@ -29,5 +30,66 @@ test "a malformed quote is refused, with the field at fault" {
   with_server(() => {
     refused = admin().post("/quotes", call_at(10.5).replace(good, bad))
     expect refused.status() == 400 and refused.text_at("field") == field
+  })
+}
+
+test "a quote's volatility is stored, and outlasts a restart" {
+  with_server(() => {
+    saved = admin().post("/quotes", call_at(10.450583572185565))
+    expect saved.text_at("status") == "solved" and saved.json_at("reason") == "null"
+    expect float_at(saved, "volatility").is_near(0.2, 1e-9)
+
+    kill()
+    start([])
+    expect admin().get("/quotes/1").body == saved.body
+    expect admin().get("/quotes/2").status() == 404
+  })
+}
+
+test "a price beyond a bound is rejected, with that bound's name and value" {
+  (price, reason) = each(
+    (4.87, "below_discounted_intrinsic_value"),
+    (-1.0, "below_discounted_intrinsic_value"),
+    (100.01, "above_upper_bound"),
+  )
+
+  with_server(() => {
+    saved = admin().post("/quotes", call_at(price))
+    expect saved.status() == 201 and saved.text_at("status") == "rejected"
+    expect saved.text_at("reason") == reason and saved.int_at("iterations") == 0
+    expect saved.json_at("volatility") == "null"
+    expect float_at(saved, "lower_bound").is_near(4.877057549928599, 1e-12)
+    expect float_at(saved, "upper_bound") == 100.0
+  })
+}
+
+test "a quote that has no bounds says why" {
+  (body, reason) = each(
+    (call_at(10.0, expiry: "2027-03-01"), "expired"),
+    (call_at(10.0).replace("0.05", "-1e308"), "out_of_range"),
+  )
+
+  with_server(() => {
+    saved = admin().post("/quotes", body)
+    expect saved.text_at("status") == "rejected" and saved.text_at("reason") == reason
+    expect saved.json_at("lower_bound") == "null" and saved.json_at("upper_bound") == "null"
+  })
+}
+
+test "an unconverged quote is stored without a volatility" {
+  with_server(() => {
+    _ = admin().post("/quotes", call_at(1e-20).replace("0.05", "0"))
+    expect test_db.rows("select status, reason, iterations, volatility is null from quote")
+      == [["unconverged", "iteration_limit", "100", "t"]]
+  })
+}
+
+test "the database refuses a volatility on an unsolved quote" {
+  with_server(() => {
+    _ = admin().post("/quotes", call_at(1.0))
+    with db.Pool = db.new_pool(), db.Db = test_db.of_scene() {
+      expect db.transaction(tx => tx.execute("update quote set volatility = 0.2")) fails _
+      db.transaction(tx => tx.execute("update quote set underlying = 'OTHER'"))
+    }
   })
 }

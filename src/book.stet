@@ -1,0 +1,94 @@
+// The book's rows. Every write of a quote is here, and saves its terms along with their solution.
+import error
+import format { Flat }
+import json { Json }
+import sql { Row }
+import server/db { Tx }
+import server/http { SignedIn }
+import server/row
+import server/row_ids { Id }
+import ./access { Quotes }
+import ./pricing { Curve }
+import ./solver { Rejection }
+import ./terms { Terms }
+
+pub type Status = solved | rejected | unconverged
+pub Status is Json
+pub Status is Row
+
+// Why a quote has no volatility.
+pub type Reason =
+  | below_discounted_intrinsic_value
+  | above_upper_bound
+  | expired
+  | out_of_range
+  | iteration_limit
+
+pub Reason is Json
+pub Reason is Row
+
+table reason_for(rejection: Rejection) -> Reason {
+  :below_discounted_intrinsic_value => :below_discounted_intrinsic_value
+  :above_upper_bound                => :above_upper_bound
+  :expired                          => :expired
+  :out_of_range                     => :out_of_range
+}
+
+// The bounds tell a trader which prices would be accepted.
+pub data Solution is Row {
+  status: Status,
+  volatility: F64? = none,
+  reason: Reason? = none,
+  lower_bound: F64? = none,
+  upper_bound: F64? = none,
+  iterations: Int = 0,
+}
+
+pub Solution is Json { writes_null = true }
+
+fn solution_for(terms: Terms) -> Solution {
+  claim (result.status is :solved) == (result.volatility is not none)
+  claim (result.status is :solved) == (result.reason is none)
+  claim if result.volatility is some(volatility) {
+    solver.reprices(terms, volatility) and volatility >= 0.0 and volatility.is_finite()
+  }
+
+  claim (result.reason == :below_discounted_intrinsic_value) == solver.is_too_cheap(terms)
+  claim (result.reason == :above_upper_bound) == solver.is_too_dear(terms)
+  claim (result.status is :rejected)
+    == (solver.is_too_cheap(terms) or solver.is_too_dear(terms) or not solver.has_bounds(terms))
+  claim if result.status is :rejected { result.iterations == 0 }
+  claim if result.status is :unconverged { result.iterations == 100 }
+
+  outcome = solver.solve(terms)
+  solution = match outcome {
+    :solved(volatility, iterations) => Solution { status: :solved, volatility, iterations }
+    :rejected(rejection) => Solution { status: :rejected, reason: reason_for(rejection) }
+    :unconverged(iterations) => Solution {
+      status: :unconverged,
+      reason: :iteration_limit,
+      iterations,
+    }
+  }
+
+  if outcome is :rejected(:expired | :out_of_range) { return solution }
+  curve = Curve.of(terms)
+  Solution { ..solution, lower_bound: curve.lower_bound, upper_bound: curve.upper_bound }
+}
+
+pub data Quote is Json, Row { id: Id<Quotes>, terms: Flat<Terms>, solution: Flat<Solution> }
+
+fn solved_quote(id: Id<Quotes>, terms: Terms) -> Quote {
+  Quote { id, terms: Flat(terms), solution: Flat(solution_for(terms)) }
+}
+
+pub fn add(edit tx: Tx, caller: SignedIn<Text>, terms: Terms) -> Quote {
+  id = row.required(tx.execute_one<Id<Quotes>>("select nextval('quote_id_seq')"))
+  quote = solved_quote(id, terms)
+  tx.insert(access.writable_book(caller), quote)
+  quote
+}
+
+pub fn find(edit tx: Tx, caller: SignedIn<Text>, id: Id<Quotes>) -> Quote {
+  error.found(tx.find<Quote>(access.book(caller), id))
+}
