@@ -1,19 +1,18 @@
 // Who is calling, and which rows they may reach. A statement takes each table from one of these
 // functions, so a handler can't forget the rule.
 
-import keys
 import sql
 import server/auth
 import server/http { SignedIn }
+import server/members_sql
 import server/row_ids
 import server/tables
+import ./database { accounts }
 
-pub fn sign_in(request: http.SignInRequest, admin_token: keys.Key) -> auth.SignIn<Text> {
-  proof = auth.verify_key("ADMIN_TOKEN", request.bearer(), admin_token) catch e {
-    return auth.key_unavailable(e)
-  }
+pub const admin_role = 1
 
-  auth.by_proof_lookup(proof, _ => :found("admin", 0))
+pub fn sign_in(request: http.SignInRequest) -> auth.SignIn<Text> {
+  members_sql.identify_caller(request, accounts)
 }
 
 pub type Quotes {}

@@ -1,6 +1,10 @@
-// The tables. `stet test` checks every statement in the program against them.
+// The tables, and where the accounts are kept.
 import server/db
 import server/idempotency_sql
+import server/members_sql
+import server/session_sql
+
+pub const accounts = members_sql.Accounts {}
 
 pub type Migrations {}
 
@@ -10,6 +14,8 @@ pub Migrations is db.Schema {
   steps = [
     db.app_id("cf24e7182a7d70dc"),
     idempotency_sql.create_table,
+    members_sql.create_table,
+    session_sql.create_table,
     db.step(
       "create_quote",
       """

@@ -1,17 +1,29 @@
 // Helpers for the tests that run the real server beside an empty database.
 import json
 import server/db { Schema }
-import server/scenarios { Reply, TestClient, as_user }
+import server/scenarios { Reply, TestClient, anonymous, as_user }
 import server/test_db
 import ./database
 import ./main
 
-pub const admin_token: Str = "the admin's token for tests"
+pub fn with_server(scene: fn()) {
+  settings = ["ADMIN_NAME=admin", "ADMIN_PASSWORD={password_of("admin")}"]
+  test_db.run(main.main, database.Migrations.steps, settings: settings, scene)
+}
 
-pub fn with_server(scene: fn()) { test_db.run(main.main, database.Migrations.steps, scene) }
+pub fn password_of(name: Str) -> Text { "{name} marks the book" }
 
-pub fn admin() -> TestClient {
-  as_user("admin").with_header("authorization", "Bearer {admin_token}")
+pub fn credentials(name: Str) -> Text {
+  json.object().put("name", name).put("password", password_of(name)).finish()
+}
+
+pub fn signed_in(name: Str) -> TestClient {
+  as_user(name).with_login(anonymous().post("/login", credentials(name)))
+}
+
+pub fn new_analyst(name: Str) -> TestClient {
+  expect signed_in("admin").post("/analysts", credentials(name)).status() == 201
+  signed_in(name)
 }
 
 // A quote's JSON: a call struck at 100 with a spot of 100 and a rate of 5%. With a year to run, its

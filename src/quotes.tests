@@ -1,17 +1,14 @@
-import keys { FakeKeys }
 import server/scenarios { anonymous, kill, start }
 import server/test_db
-import ./desk { admin, admin_token, call_at, float_at, with_server }
+import ./desk { call_at, float_at, new_analyst, with_server }
 
 with scenarios
 
-with Keys, KeyChecks =
-  FakeKeys.with_keys([("DATABASE_URL", "".bytes), ("ADMIN_TOKEN", admin_token.bytes)])
-
 test "a quote is saved as it was sent" {
   with_server(() => {
+    ann = new_analyst("ann")
     expect anonymous().post("/quotes", call_at(10.5)).status() == 401
-    saved = admin().post("/quotes", call_at(10.5))
+    saved = ann.post("/quotes", call_at(10.5))
     expect saved.status() == 201 and saved.int_at("id") == 1
     expect saved.json_at("price") == "10.5" and saved.json_at("dividend_yield") == "0"
   })
@@ -28,21 +25,23 @@ test "a malformed quote is refused, with the field at fault" {
   )
 
   with_server(() => {
-    refused = admin().post("/quotes", call_at(10.5).replace(good, bad))
+    ann = new_analyst("ann")
+    refused = ann.post("/quotes", call_at(10.5).replace(good, bad))
     expect refused.status() == 400 and refused.text_at("field") == field
   })
 }
 
 test "a quote's volatility is stored, and outlasts a restart" {
   with_server(() => {
-    saved = admin().post("/quotes", call_at(10.450583572185565))
+    ann = new_analyst("ann")
+    saved = ann.post("/quotes", call_at(10.450583572185565))
     expect saved.text_at("status") == "solved" and saved.json_at("reason") == "null"
     expect float_at(saved, "volatility").is_near(0.2, 1e-9)
 
     kill()
     start([])
-    expect admin().get("/quotes/1").body == saved.body
-    expect admin().get("/quotes/2").status() == 404
+    expect ann.get("/quotes/1").body == saved.body
+    expect ann.get("/quotes/2").status() == 404
   })
 }
 
@@ -54,7 +53,8 @@ test "a price beyond a bound is rejected, with that bound's name and value" {
   )
 
   with_server(() => {
-    saved = admin().post("/quotes", call_at(price))
+    ann = new_analyst("ann")
+    saved = ann.post("/quotes", call_at(price))
     expect saved.status() == 201 and saved.text_at("status") == "rejected"
     expect saved.text_at("reason") == reason and saved.int_at("iterations") == 0
     expect saved.json_at("volatility") == "null"
@@ -70,7 +70,8 @@ test "a quote that has no bounds says why" {
   )
 
   with_server(() => {
-    saved = admin().post("/quotes", body)
+    ann = new_analyst("ann")
+    saved = ann.post("/quotes", body)
     expect saved.text_at("status") == "rejected" and saved.text_at("reason") == reason
     expect saved.json_at("lower_bound") == "null" and saved.json_at("upper_bound") == "null"
   })
@@ -78,7 +79,8 @@ test "a quote that has no bounds says why" {
 
 test "an unconverged quote is stored without a volatility" {
   with_server(() => {
-    _ = admin().post("/quotes", call_at(1e-20).replace("0.05", "0"))
+    ann = new_analyst("ann")
+    _ = ann.post("/quotes", call_at(1e-20).replace("0.05", "0"))
     expect test_db.rows("select status, reason, iterations, volatility is null from quote")
       == [["unconverged", "iteration_limit", "100", "t"]]
   })
@@ -86,7 +88,8 @@ test "an unconverged quote is stored without a volatility" {
 
 test "the database refuses a volatility on an unsolved quote" {
   with_server(() => {
-    _ = admin().post("/quotes", call_at(1.0))
+    ann = new_analyst("ann")
+    _ = ann.post("/quotes", call_at(1.0))
     with db.Pool = db.new_pool(), db.Db = test_db.of_scene() {
       expect db.transaction(tx => tx.execute("update quote set volatility = 0.2")) fails _
       db.transaction(tx => tx.execute("update quote set underlying = 'OTHER'"))
