@@ -92,3 +92,15 @@ pub fn add(edit tx: Tx, caller: SignedIn<Text>, terms: Terms) -> Quote {
 pub fn find(edit tx: Tx, caller: SignedIn<Text>, id: Id<Quotes>) -> Quote {
   error.found(tx.find<Quote>(access.book(caller), id))
 }
+
+// `before` has to come from this transaction, or another analyst's fix could be mixed with this
+// one.
+pub fn revise(edit tx: Tx, caller: SignedIn<Text>, before: Quote, terms: Terms) -> Quote {
+  after = solved_quote(before.id, terms)
+  tx.save(access.writable_book(caller), before, after)
+  after
+}
+
+pub fn remove(edit tx: Tx, caller: SignedIn<Text>, id: Id<Quotes>) {
+  tx.must_change("delete from {access.writable_book(caller)} where id = {id}")
+}

@@ -1,4 +1,4 @@
-// The routes that save quotes and show them one at a time.
+// The routes that save, show, fix and delete quotes.
 import server/db { Tx }
 import server/http { Created, SignedIn }
 import server/row_ids { Id }
@@ -10,6 +10,8 @@ import ./terms { Terms }
 pub fn add_routes(edit router: http.Router<Text>) {
   router.change("POST /quotes", add_quote)
   router.query("GET /quotes/:id", show_quote)
+  router.change("PATCH /quotes/:id", fix_quote)
+  router.change("DELETE /quotes/:id", delete_quote)
 }
 
 // A quote that can't be solved is saved too, so that a trader can find it and fix it.
@@ -19,4 +21,18 @@ fn add_quote(caller: SignedIn<Text>, edit tx: Tx, new: Terms) -> Created<Quote> 
 
 fn show_quote(caller: SignedIn<Text>, edit tx: Tx, id: Id<Quotes>) -> Quote {
   book.find(edit tx, caller, id)
+}
+
+fn fix_quote(
+  caller: SignedIn<Text>,
+  edit tx: Tx,
+  id: Id<Quotes>,
+  patch: http.Patch<Terms>,
+) -> Quote {
+  quote = book.find(edit tx, caller, id)
+  book.revise(edit tx, caller, quote, patch.applied_to(quote.terms.value))
+}
+
+fn delete_quote(caller: SignedIn<Text>, edit tx: Tx, id: Id<Quotes>) {
+  book.remove(edit tx, caller, id)
 }

@@ -1,3 +1,4 @@
+import tasks
 import server/scenarios { anonymous, kill, start }
 import server/test_db
 import ./desk { call_at, float_at, new_analyst, with_server }
@@ -94,5 +95,53 @@ test "the database refuses a volatility on an unsolved quote" {
       expect db.transaction(tx => tx.execute("update quote set volatility = 0.2")) fails _
       db.transaction(tx => tx.execute("update quote set underlying = 'OTHER'"))
     }
+  })
+}
+
+test "a fix is solved again, and no old volatility or reason survives it" {
+  with_server(() => {
+    (ann, bo) = (new_analyst("ann"), new_analyst("bo"))
+    _ = ann.post("/quotes", call_at(1.045))
+    fixed = bo.patch("/quotes/1", `{"price":10.450583572185565}`)
+    expect fixed.text_at("status") == "solved" and fixed.json_at("reason") == "null"
+    expect float_at(fixed, "volatility").is_near(0.2, 1e-9)
+    expect ann.get("/quotes/1").body == fixed.body
+
+    broken = bo.patch("/quotes/1", `{"spot":10}`)
+    expect broken.text_at("reason") == "above_upper_bound"
+    expect broken.json_at("volatility") == "null" and ann.get("/quotes/1").body == broken.body
+  })
+}
+
+test "a client can't set a solution, or save bad terms by a fix" {
+  with_server(() => {
+    ann = new_analyst("ann")
+    saved = ann.post("/quotes", call_at(10.0))
+    for patch in [`{"volatility":0.5}`, `{"status":"solved"}`, `{"strike":0}`, `{"price":null}`] {
+      expect ann.patch("/quotes/1", patch).status() == 400
+    }
+
+    expect ann.patch("/quotes/2", `{"price":9}`).status() == 404
+    expect ann.get("/quotes/1").body == saved.body
+  })
+}
+
+test "fixes made at once leave the volatility that all of them imply together" {
+  with_server(() => {
+    ann = new_analyst("ann")
+    _ = ann.post("/quotes", call_at(7.0).replace("0.05", "0.01").replace(`"spot":100`, `"spot":95`))
+    patches = [`{"price":10.450583572185565}`, `{"rate":0.05}`, `{"spot":100}`]
+    statuses = tasks.map_index(3, i => ann.patch("/quotes/1", patches[i]).status())
+    expect statuses == [200, 200, 200]
+    expect float_at(ann.get("/quotes/1"), "volatility").is_near(0.2, 1e-9)
+  })
+}
+
+test "a deleted quote is gone" {
+  with_server(() => {
+    ann = new_analyst("ann")
+    _ = ann.post("/quotes", call_at(10.0))
+    expect ann.delete("/quotes/1").status() == 204
+    expect ann.get("/quotes/1").status() == 404 and ann.delete("/quotes/1").status() == 404
   })
 }
