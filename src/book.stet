@@ -5,7 +5,6 @@ import json { Json }
 import sql { Row }
 import server/db { Tx }
 import server/http { SignedIn }
-import server/row
 import server/row_ids { Id }
 import ./access { Quotes }
 import ./pricing { Curve }
@@ -82,11 +81,15 @@ fn solved_quote(id: Id<Quotes>, terms: Terms) -> Quote {
   Quote { id, terms: Flat(terms), solution: Flat(solution_for(terms)) }
 }
 
-pub fn add(edit tx: Tx, caller: SignedIn<Text>, terms: Terms) -> Quote {
-  id = row.required(tx.execute_one<Id<Quotes>>("select nextval('quote_id_seq')"))
-  quote = solved_quote(id, terms)
-  tx.insert(access.writable_book(caller), quote)
-  quote
+// Returns the new quotes in the order of `batch`.
+pub fn add_all(edit tx: Tx, caller: SignedIn<Text>, batch: [Terms]) -> List<Quote> {
+  // Taking the ids first lets one statement insert every row.
+  ids = tx.execute_all<Id<Quotes>>(
+    "select nextval('quote_id_seq') as id from generate_series(1, {batch.size}::int) order by id"
+  )
+  quotes = List.filled_by(batch.size, i => solved_quote(ids[i], batch[i]))
+  _ = tx.insert_all(access.writable_book(caller), quotes)
+  quotes
 }
 
 pub fn find(edit tx: Tx, caller: SignedIn<Text>, id: Id<Quotes>) -> Quote {

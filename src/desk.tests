@@ -44,3 +44,5 @@ pub fn call_at(price: F64, underlying: Str = "ACME", expiry: Str = "2028-02-29")
 pub fn float_at(reply: Reply, path: Str) -> F64 {
   reply.json_at(path).to_float() else panic("it's a number")
 }
+
+pub fn batch_of(quotes: [Text]) -> Text { `{"quotes":[` + quotes.join(",") + "]}" }

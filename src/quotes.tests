@@ -1,7 +1,7 @@
 import tasks
-import server/scenarios { anonymous, kill, start }
+import server/scenarios { anonymous, becomes_true, kill, start }
 import server/test_db
-import ./desk { call_at, float_at, new_analyst, with_server }
+import ./desk { batch_of, call_at, float_at, new_analyst, with_server }
 
 with scenarios
 
@@ -143,5 +143,55 @@ test "a deleted quote is gone" {
     _ = ann.post("/quotes", call_at(10.0))
     expect ann.delete("/quotes/1").status() == 204
     expect ann.get("/quotes/1").status() == 404 and ann.delete("/quotes/1").status() == 404
+  })
+}
+
+fn quote_count() -> Text? { test_db.rows("select count(*) from quote")[0][0] }
+
+test "a batch comes back in order, and one unsolvable quote doesn't hold up the rest" {
+  with_server(() => {
+    ann = new_analyst("ann")
+    saved = ann.post("/quotes/bulk", batch_of([call_at(101.0), call_at(10.0), call_at(1.0)]))
+    expect saved.status() == 201
+    expect saved.text_at("quotes.0.reason") == "above_upper_bound"
+    expect saved.text_at("quotes.1.status") == "solved"
+    expect saved.text_at("quotes.2.reason") == "below_discounted_intrinsic_value"
+    for i in 0..3 {
+      expect ann.get("/quotes/{i + 1}").body == saved.json_at("quotes.{i}")
+    }
+
+    expect ann.post("/quotes/bulk", batch_of([])).int_at("quotes.size") == 0
+  })
+}
+
+test "a malformed or oversized batch saves nothing" {
+  with_server(() => {
+    ann = new_analyst("ann")
+    refused = ann.post("/quotes/bulk", batch_of([call_at(10.0), call_at(10.0, underlying: "")]))
+    expect refused.status() == 400 and refused.text_at("field") == "quotes[1].underlying"
+    expect ann.post("/quotes/bulk", batch_of(List.filled(1001, call_at(10.0)))).status() == 400
+    expect quote_count() == "0"
+  })
+}
+
+test "a batch that's retried is saved once, whatever happened to the first try" {
+  with_server(() => {
+    ann = new_analyst("ann").with_header("idempotency-key", "morning run")
+    batch = batch_of([call_at(10.0), call_at(1.0)])
+    _ = simulate(() => ann.post("/quotes/bulk", batch))
+    expect becomes_true(2m, () => ann.post("/quotes/bulk", batch).end is :status(201))
+    expect quote_count() == "2"
+  })
+}
+
+test "batches sent at once are all saved, and twins only once" {
+  with_server(() => {
+    ann = new_analyst("ann")
+    statuses = tasks.map_index(4, i => {
+      batch = batch_of([call_at(10.0), call_at(11.0)])
+      ann.with_header("idempotency-key", "run {i / 2}").post("/quotes/bulk", batch).status()
+    })
+
+    expect statuses == [201, 201, 201, 201] and quote_count() == "4"
   })
 }
