@@ -2,6 +2,7 @@
 // functions, so a handler can't forget the rule.
 
 import sql
+import server/api_keys_sql
 import server/auth
 import server/http { SignedIn }
 import server/members_sql
@@ -11,8 +12,13 @@ import ./database { accounts }
 
 pub const admin_role = 1
 
+// A bearer token is an analyst's session or a script's key. A route refuses keys unless it lists
+// them in `caller_kinds`.
 pub fn sign_in(request: http.SignInRequest) -> auth.SignIn<Text> {
-  members_sql.identify_caller(request, accounts)
+  by_session = members_sql.identify_caller(request, accounts)
+  if by_session is not (:unknown | :expired) { return by_session }
+  by_key = api_keys_sql.by_api_key(request.bearer(), members_sql.account_of)
+  if by_key is :unknown { by_session } else { by_key }
 }
 
 pub type Quotes {}

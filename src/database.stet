@@ -1,4 +1,5 @@
 // The tables, and where the accounts are kept.
+import server/api_keys_sql
 import server/db
 import server/idempotency_sql
 import server/members_sql
@@ -16,6 +17,7 @@ pub Migrations is db.Schema {
     idempotency_sql.create_table,
     members_sql.create_table,
     session_sql.create_table,
+    api_keys_sql.create_table,
     db.step(
       "create_quote",
       """

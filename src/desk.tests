@@ -46,3 +46,13 @@ pub fn float_at(reply: Reply, path: Str) -> F64 {
 }
 
 pub fn batch_of(quotes: [Text]) -> Text { `{"quotes":[` + quotes.join(",") + "]}" }
+
+// Returns a script that has a new key of `analyst`'s, and that key's id.
+pub fn new_script(analyst: TestClient) -> (TestClient, Text) {
+  request =
+    json.object().put("label", "{analyst.name}'s pricer").put("password", password_of(analyst.name))
+  made = analyst.post("/keys", request.finish())
+  script =
+    as_user("{analyst.name}'s script").with_header("authorization", "Bearer {made.text_at("key")}")
+  (script, made.text_at("id"))
+}

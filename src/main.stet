@@ -15,9 +15,11 @@ import ./access
 import ./accounts
 import ./database
 import ./quotes
+import ./script_keys
 
 fn add_routes(edit router: http.Router<Text>) {
   accounts.add_routes(edit router)
+  script_keys.add_routes(edit router)
   quotes.add_routes(edit router)
   router.health("/healthz", () => true)
 }

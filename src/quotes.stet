@@ -13,7 +13,9 @@ pub fn add_routes(edit router: http.Router<Text>) {
   router.query("GET /quotes/:id", show_quote)
   router.change("PATCH /quotes/:id", fix_quote)
   router.change("DELETE /quotes/:id", delete_quote)
-  router.with(http.Options { max_body: 1 << 20 }, group => {
+
+  // "_" is an analyst's session, and "key" is a script's key.
+  router.with(http.Options { max_body: 1 << 20, caller_kinds: ["_", "key"] }, group => {
     group.change("POST /quotes/bulk", add_batch)
   })
 }
