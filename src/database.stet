@@ -43,5 +43,13 @@ pub Migrations is db.Schema {
           constraint rejected_before_iterating check (status <> 'rejected' or iterations = 0))
         """,
     ),
+    db.step(
+      "index_quote",
+      """
+        create index quote_by_underlying on quote (underlying, id);
+        create index quote_by_expiry on quote (expiry, id);
+        create index quote_by_status on quote (status, id)
+        """,
+    ),
   ]
 }

@@ -56,3 +56,26 @@ pub fn new_script(analyst: TestClient) -> (TestClient, Text) {
     as_user("{analyst.name}'s script").with_header("authorization", "Bearer {made.text_at("key")}")
   (script, made.text_at("id"))
 }
+
+// Saves quotes 1 to 5. In order of volatility the solved ones are 4, 1 and 3.
+pub fn fill_book(analyst: TestClient) {
+  batch = batch_of([
+    call_at(10.0),
+    call_at(101.0),
+    call_at(10.0, expiry: "2027-06-18"),
+    call_at(8.0, underlying: "BOLT"),
+    call_at(0.1, underlying: "BOLT", expiry: "2027-06-18"),
+  ])
+
+  expect analyst.post("/quotes/bulk", batch).status() == 201
+}
+
+// Follows a list's pages to the end, two items at a time.
+pub fn listed_ids(client: TestClient, path: Str, query: Str = "") -> List<Int> {
+  var ids = List<Int>(), after = ""
+  loop {
+    page = client.get("{path}?limit=2&after={after}&{query}")
+    for i in 0..page.int_at("items.size") { ids.push(page.int_at("items.{i}.id")) }
+    after = json.parse(page.body).at("next").opt_text() else return ids
+  }
+}

@@ -16,11 +16,13 @@ import ./accounts
 import ./database
 import ./quotes
 import ./script_keys
+import ./search
 
 fn add_routes(edit router: http.Router<Text>) {
   accounts.add_routes(edit router)
   script_keys.add_routes(edit router)
   quotes.add_routes(edit router)
+  search.add_routes(edit router)
   router.health("/healthz", () => true)
 }
 
