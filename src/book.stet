@@ -1,4 +1,5 @@
 // The book's rows. Every write of a quote is here, and saves its terms along with their solution.
+import csv { Csv }
 import error
 import format { Flat }
 import json { Json }
@@ -75,7 +76,7 @@ fn solution_for(terms: Terms) -> Solution {
   Solution { ..solution, lower_bound: curve.lower_bound, upper_bound: curve.upper_bound }
 }
 
-pub data Quote is Json, Row { id: Id<Quotes>, terms: Flat<Terms>, solution: Flat<Solution> }
+pub data Quote is Csv, Json, Row { id: Id<Quotes>, terms: Flat<Terms>, solution: Flat<Solution> }
 
 fn solved_quote(id: Id<Quotes>, terms: Terms) -> Quote {
   Quote { id, terms: Flat(terms), solution: Flat(solution_for(terms)) }

@@ -14,6 +14,7 @@ import server/session_sql
 import ./access
 import ./accounts
 import ./database
+import ./export
 import ./quotes
 import ./script_keys
 import ./search
@@ -23,6 +24,7 @@ fn add_routes(edit router: http.Router<Text>) {
   script_keys.add_routes(edit router)
   quotes.add_routes(edit router)
   search.add_routes(edit router)
+  export.add_routes(edit router)
   router.health("/healthz", () => true)
 }
 

@@ -1,0 +1,34 @@
+// Exporting quotes as CSV.
+import csv { Csv }
+import server/db
+import server/http { SignedIn }
+import server/sheets
+import server/verbs { Verbs }
+import ./book { Quote }
+import ./search { Search }
+
+// An export holds a database connection until its client has read it all, so it has a time limit.
+// The library gives such reads at most a quarter of the connections.
+pub const limits = http.Options { time_limit: 10m, priority: :low }
+
+pub fn add_routes(edit router: http.Router<Text>) {
+  router.with(limits, group => group.stream("GET /quotes.csv", send))
+}
+
+// The rows come from one snapshot, so none is missed or repeated if the book changes meanwhile.
+pub fn send(caller: SignedIn<Text>, edit out: http.Stream, search: Search) {
+  matches = search.query(caller).select<Quote>()
+  head = http.bytes(200, sheets.content_type, []).as_attachment("quotes.csv")
+  out.send_with(head, to => {
+    var sheet = csv.Writer.for_people(',')
+    sheet.write_header<Quote>()
+    to.add("\u{feff}{sheet.take_text()}")  // Excel needs this mark to read UTF-8.
+    db.each_batch(matches, (quotes: List<Quote>) => {
+      for quote in quotes {
+        sheet.write_record(quote) catch _ { panic("a quote fits a row") }
+      }
+
+      to.add(sheet.take_text())
+    })
+  })
+}
