@@ -34,3 +34,19 @@ pub fn book(_: SignedIn<Text>) -> sql.Rows<Quotes> { Quotes.rows().read_only() }
 
 // package.stet lets only book.stet call this.
 pub fn writable_book(_: SignedIn<Text>) -> sql.Writable<Quotes, sql.Everyone> { Quotes.rows() }
+
+pub type SavedFilters {}
+
+SavedFilters is tables.OfMember {
+  name = "saved_filter"
+  member_column = "owner_id"
+}
+
+pub SavedFilters is row_ids.Table {
+  Key = Int
+  fn column() -> row_ids.Column { SavedFilters.whole().ids_in("id") }
+}
+
+pub fn own_filters(analyst: SignedIn<Text>) -> sql.Writable<SavedFilters> {
+  SavedFilters.writable(analyst.owner())
+}

@@ -51,5 +51,20 @@ pub Migrations is db.Schema {
         create index quote_by_status on quote (status, id)
         """,
     ),
+    db.step(
+      "create_saved_filter",
+      """
+        create table saved_filter (
+          id bigserial primary key,
+          owner_id text not null references st_member on delete cascade,
+          name text not null,
+          underlying text,
+          expiry date,
+          status text,
+          filter text not null,
+          sort text not null,
+          unique (owner_id, name))
+        """,
+    ),
   ]
 }

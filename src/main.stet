@@ -16,6 +16,7 @@ import ./accounts
 import ./database
 import ./export
 import ./quotes
+import ./saved_filters
 import ./script_keys
 import ./search
 
@@ -25,6 +26,7 @@ fn add_routes(edit router: http.Router<Text>) {
   quotes.add_routes(edit router)
   search.add_routes(edit router)
   export.add_routes(edit router)
+  saved_filters.add_routes(edit router)
   router.health("/healthz", () => true)
 }
 
