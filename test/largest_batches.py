@@ -1,0 +1,112 @@
+#!/usr/bin/env python3
+"""Has several scripts send the largest batches to the built service at once, and then checks every
+exported quote against a pricer that shares no code with it."""
+import csv, datetime, io, json, math, os, random, subprocess, time, urllib.error, urllib.request
+from concurrent.futures import ThreadPoolExecutor
+
+BATCHES, BATCH_SIZE = 20, 1000
+PASSWORD = "the admin marks the book"
+TODAY = datetime.date(2027, 3, 1)
+opener = urllib.request.build_opener(urllib.request.ProxyHandler({}))
+
+
+def call(path, token=None, body=None, retry_key=None):
+    request = urllib.request.Request(os.environ["URL"] + path)
+    if token:
+        request.add_header("authorization", f"Bearer {token}")
+    if retry_key:
+        request.add_header("idempotency-key", retry_key)
+    if body is not None:
+        request.add_header("content-type", "application/json")
+        request.data = json.dumps(body, ensure_ascii=False).encode()
+    with opener.open(request, timeout=60) as reply:
+        return reply.read().decode("utf-8-sig")
+
+
+def normal(x):
+    return math.erfc(-x / math.sqrt(2)) / 2
+
+
+def black_scholes(quote, volatility):
+    years = (datetime.date.fromisoformat(quote["expiry"]) - TODAY).days / 365
+    spot = quote["spot"] * math.exp(-quote["dividend_yield"] * years)
+    strike = quote["strike"] * math.exp(-quote["rate"] * years)
+    sign = 1 if quote["kind"] == "call" else -1
+    if volatility == 0:
+        return max(sign * (spot - strike), 0)
+    deviation = volatility * math.sqrt(years)
+    d1 = math.log(spot / strike) / deviation + deviation / 2
+    return sign * (spot * normal(sign * d1) - strike * normal(sign * (d1 - deviation)))
+
+
+def random_quote(rng):
+    """Returns a quote with the longest underlying, and the reason that it should be given, if any."""
+    spot = 10 ** rng.uniform(-1, 5)
+    quote = {
+        "underlying": "\N{BANK}" * 64,
+        "kind": rng.choice(["call", "put"]),
+        "strike": spot * math.exp(rng.gauss(0, 0.3)),
+        "expiry": str(TODAY + datetime.timedelta(int(10 ** rng.uniform(0, 3.6)))),
+        "quoted_on": str(TODAY),
+        "spot": spot,
+        "rate": rng.uniform(-0.01, 0.1),
+        "dividend_yield": rng.uniform(0, 0.05),
+    }
+    lower, upper = black_scholes(quote, 0), black_scholes(quote, 1e6)
+    fair = max(black_scholes(quote, rng.uniform(0.03, 2)), lower + spot * 1e-12)
+    quote["price"], reason = rng.choice(
+        [(fair, "")] * 8
+        + [(lower - spot * 1e-9, "below_discounted_intrinsic_value")]
+        + [(upper + spot * 1e-9, "above_upper_bound")]
+    )
+    return quote, reason
+
+
+def submit(key, number):
+    rng = random.Random(number)
+    made = [random_quote(rng) for _ in range(BATCH_SIZE)]
+    body = {"quotes": [quote for quote, _ in made]}
+    reply = call("/quotes/bulk", key, body, f"batch {number}")
+    assert call("/quotes/bulk", key, body, f"batch {number}") == reply, "a retry got another reply"
+    return {saved["id"]: sent for saved, sent in zip(json.loads(reply)["quotes"], made)}
+
+
+def check_book():
+    token = json.loads(call("/login", body={"name": "admin", "password": PASSWORD}))["token"]
+    key = json.loads(call("/keys", token, {"label": "pricer", "password": PASSWORD}))["key"]
+    sent = {}
+    with ThreadPoolExecutor(4) as pool:
+        for batch in pool.map(lambda number: submit(key, number), range(BATCHES)):
+            sent.update(batch)
+
+    assert len(json.loads(call("/quotes", token))["items"]) == 1000
+    rows = list(csv.DictReader(io.StringIO(call("/quotes.csv", token))))
+    assert len(rows) == len(sent) == BATCHES * BATCH_SIZE
+    for row in rows:
+        quote, reason = sent.pop(int(row["id"]))
+        assert float(row["price"]) == quote["price"] and row["reason"] == reason, (quote, row)
+        if reason:
+            assert (row["status"], row["volatility"], row["iterations"]) == ("rejected", "", "0"), row
+        else:
+            # The tolerance, and a little more for this pricer's own rounding.
+            error = black_scholes(quote, float(row["volatility"])) - quote["price"]
+            assert row["status"] == "solved" and abs(error) <= 1.1e-9 * quote["price"], (error, row)
+
+
+def wait_until_ready():
+    for _ in range(300):
+        try:
+            return call("/healthz")
+        except urllib.error.URLError:
+            time.sleep(0.1)
+    raise SystemExit("the service didn't start")
+
+
+settings = dict(os.environ, ADMIN_NAME="admin", ADMIN_PASSWORD=PASSWORD)
+server = subprocess.Popen([os.environ["PROGRAM"]], env=settings)
+try:
+    wait_until_ready()
+    check_book()
+finally:
+    server.terminate()
+    server.wait()
