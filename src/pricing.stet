@@ -20,40 +20,24 @@ pub type Curve {
 // The curve means nothing unless the option expires after it was quoted, and `is_in_range`.
 pub fn Curve.of(terms: Terms) -> Curve {
   years = F64(terms.expiry.day_number() - terms.quoted_on.day_number()) / 365.0
-  spot_now = terms.spot * (-terms.dividend_yield * years).exp()
-  strike_now = terms.strike * (-terms.rate * years).exp()
+  (carry, interest) = (terms.dividend_yield * years, terms.rate * years)
+  (spot_now, strike_now) = (terms.spot * (-carry).exp(), terms.strike * (-interest).exp())
   (received, paid) = match terms.kind {
     :call => (spot_now, strike_now)
     :put => (strike_now, spot_now)
   }
 
-  // Only an undiscounted bound can tie with a price, and rounding mustn't break that tie.
-  is_undiscounted = terms.rate == 0.0 and terms.dividend_yield == 0.0
-  gain = if is_undiscounted { difference_as_written(received, paid) } else { received - paid }
+  // Deep in the money, a fair price equals the intrinsic value to its last digit. So the bound is
+  // lowered by what rounding can have added to it, or many such prices would be rejected.
+  rounding = received * F64.epsilon() * (8.0 + 2.0 * (carry.abs() + interest.abs()))
 
   Curve {
-    lower_bound: if received > paid { gain } else { 0.0 },
+    lower_bound: max(received - paid - rounding, 0.0),
     upper_bound: received,
     smaller: min(received, paid),
     larger: max(received, paid),
     years,
   }
-}
-
-// Subtracts the numbers as they're written in decimal, so that 100.2 - 100 is 0.2 and not
-// 0.20000000000000284.
-fn difference_as_written(a: F64, b: F64) -> F64 {
-  // Digits that don't fit an Int when they're lined up are too far apart in size to cancel.
-  decimal_difference(a, b) else (a - b)
-}
-
-fn decimal_difference(a: F64, b: F64) -> F64? {
-  (a_digits, a_exponent) = try a.decimal_digits()
-  (b_digits, b_exponent) = try b.decimal_digits()
-  exponent = min(a_exponent, b_exponent)
-  a_units = try a_digits.checked_mul(try Int(10).checked_pow(a_exponent - exponent))
-  b_units = try b_digits.checked_mul(try Int(10).checked_pow(b_exponent - exponent))
-  F64.from_decimal(try a_units.checked_sub(b_units), exponent)
 }
 
 // Whether the present values are far enough inside a float's range for the formula not to overflow.

@@ -46,6 +46,22 @@ test "the intrinsic value is discounted" {
     == :rejected(:below_discounted_intrinsic_value)
 }
 
+test "a price that equals its intrinsic value to the last digit isn't rejected for rounding" {
+  // These are mpmath's prices at a volatility of 10%.
+  for (strike, price) in [(50.0, 50.20505781178978), (68.0, 32.2788786240341)] {
+    expect solve(option(:call, 100.0, strike, 30, 0.05, price: price)) == :solved(0.0, 0)
+    expect solve(option(:call, 100.0, strike, 30, 0.05, price: price - 1e-12))
+      == :rejected(:below_discounted_intrinsic_value)
+  }
+}
+
+test "the textbook's price is never rejected as too cheap" (market: Market) {
+  price = market.textbook_price(market.volatility())
+  if price >= 0.0 {
+    expect solve(market.quoted_at(price)) != :rejected(:below_discounted_intrinsic_value)
+  }
+}
+
 expect solve(option(:call, 100.2, 100.0, 30, price: 0.2)) == :solved(0.0, 0)
 expect solve(option(:call, 100.0, 100.0, each(0, -1), price: 1.0)) == :rejected(:expired)
 expect solve(option(:put, 100.0, 100.0, 2_000_000, 0.5, price: 1.0)) == :rejected(:out_of_range)
