@@ -8,6 +8,8 @@
 - **What about a price exactly on a bound?** The spec rejects only prices beyond one, so it is solved.
   On the lower bound the volatility is 0. On the upper bound no finite volatility is exact, so the
   one stored is just large enough to reprice within the tolerance, and means little.
+- **Should a price with no time value be marked at 0?** Deep in the money, a price within the tolerance
+  of its lower bound says nothing about volatility. It is solved with 0, which `volatility = 0` finds.
 - **What about an option that expires on the day it was quoted?** Time is counted in whole days, so it
   has none left, and is rejected as `expired`.
 - **Who may join, and who sees what?** The team has one book, and any analyst may read, fix or delete
@@ -19,5 +21,19 @@
 2. The search never loses the root: at every step the price error changes sign across the bracket.
 3. A volatility in the book reprices its quote, as that quote now stands, within the tolerance.
 4. A quote that doesn't converge is marked unconverged only after the iteration limit, and has no volatility.
-5. Every quote that a script submits is saved exactly once, or its whole batch is refused.
+5. A batch is saved whole or not at all, and retrying it under its idempotency key doesn't save it twice.
 6. Only the team reaches the book. A script's key can only submit quotes, and my saved filters and keys are mine.
+
+## Other rules
+- The lower bound is lowered by its own rounding error, about 2e-15 of the upper bound, so that a fair
+  price isn't rejected for its last digit.
+- A negative price is saved and rejected as below its bound. A strike or a spot that isn't above 0 is
+  malformed: it gets 400, and nothing in its batch is saved.
+- Saving the same terms twice makes two quotes. A fix replaces a quote, and no history is kept.
+- A quote is solved as of `quoted_on`, and stays as it is when its expiry passes.
+- An underlying has 1 to 64 characters, and a search matches it exactly, including its case.
+- A search with no `sort` is in order of id. A page has at most 1,000 quotes.
+- An export shows the book at one moment, and is cut off after 10 minutes.
+- An analyst can't have two filters with one name. To change a filter, delete it and save it again.
+- A session lasts 30 days. A new password, or being disabled, ends an analyst's sessions and keys.
+- There is no password reset. An admin disables that account and adds another.

@@ -1,3 +1,86 @@
 # Implied Volatility Desk
 
-An HTTP service that keeps a risk team's option quotes in Postgres. SPEC.md describes it.
+An HTTP service that keeps a risk team's option quotes in Postgres, and solves each for its implied
+volatility. Options are European, under Black-Scholes-Merton. The search is Newton's method inside a
+bracket. **The tolerance is 1e-9 of the quoted price, and the limit is 100 iterations.**
+
+## Running it
+
+    stet build
+    export ADMIN_NAME=admin ADMIN_PASSWORD='choose a long password'
+    DATABASE_URL=postgres://user:password@localhost/desk tmp/main
+
+It creates its tables and the admin, and listens on 127.0.0.1:8080, or on `HOST` and `PORT`. To try it on
+a development database instead, run `kit/bin/with-database tmp/main`. When you deploy it, put it behind
+TLS, and list its names in `HOSTS`.
+
+    TOKEN=$(curl -s 127.0.0.1:8080/login --json '{"name": "admin", "password": "choose a long password"}' |
+      sed 's/.*"token":"\([^"]*\)".*/\1/')
+    desk() { curl -s -H "Authorization: Bearer $TOKEN" "127.0.0.1:8080$@"; }
+
+    desk /quotes --json '{"underlying": "ACME", "kind": "call", "strike": 100, "expiry": "2028-02-29",
+      "quoted_on": "2027-03-01", "spot": 100, "rate": 0.05, "price": 1.045}'  # rejected: too cheap
+    desk /quotes/1 -X PATCH --json '{"price": 10.4506}'                       # solved: about 0.2
+    desk '/quotes.csv?underlying=ACME&status=solved'
+    desk /filters --json '{"name": "Stale", "filter": "quoted_on < 2027-03-02", "sort": "-volatility"}'
+    desk /filters/1/quotes
+
+## Quotes
+
+A quote has the fields above, and may have a `dividend_yield`. `kind` is `call` or `put`. Rates and
+volatilities are yearly fractions, compounding is continuous, and a year is 365 days. Every well-formed
+quote is saved, and comes back with its `id`, `status`, `volatility`, `reason`, `lower_bound`,
+`upper_bound` and `iterations`. Only a solved one has a volatility.
+
+| `status` | `reason` | Meaning |
+|-|-|-|
+| `solved` | null | The volatility reprices the quote within the tolerance |
+| `rejected` | `below_discounted_intrinsic_value` | The price is under `lower_bound` |
+| `rejected` | `above_upper_bound` | The price is over `upper_bound`: the discounted spot for a call, or strike for a put |
+| `rejected` | `expired` | `expiry` isn't after `quoted_on` |
+| `rejected` | `out_of_range` | The discounted spot or strike is outside 1e-100 to 1e100 |
+| `unconverged` | `iteration_limit` | No iteration came within the tolerance |
+
+## Routes
+
+| Route | What it does |
+|-|-|
+| `POST /login`, `POST /logout` | Starts a session from `name` and `password`, or ends it |
+| `POST /password` | Takes `password` and `new_password`, and returns a new session |
+| `POST /analysts`, `GET /analysts` | Admin only: adds an analyst from `name` and `password`, or lists them |
+| `POST /analysts/:id/disable`, `…/enable` | Admin only: shuts an analyst out, or lets them back |
+| `POST /keys` | Takes `label` and `password`, and shows a script's `key` once. Send it as a bearer token |
+| `GET /keys`, `DELETE /keys/:id` | Lists or revokes your keys |
+| `POST /quotes` | Saves and solves a quote |
+| `POST /quotes/bulk` | The same for `{"quotes": […]}`, up to 1,000 and 1 MiB. The only route that takes a key |
+| `GET`, `PATCH`, `DELETE /quotes/:id` | Shows a quote, fixes it and solves it again, or deletes it |
+| `GET /quotes`, `GET /quotes.csv` | Lists or exports the quotes that match a search |
+| `POST /filters` | Saves a search under a `name` |
+| `GET /filters`, `DELETE /filters/:id` | Lists or deletes your saved filters |
+| `GET /filters/:id/quotes`, `…/quotes.csv` | Lists or exports a saved filter's matches |
+| `GET /healthz` | Says that the service is up |
+
+A search has any of `underlying`, `expiry`, `status`, `filter` and `sort`. A `filter` is a condition on a
+quote's fields, such as `expiry < 2028-01-01 and (volatility > 0.5 or kind = "put")`. Lists of quotes,
+filters and keys take a `limit`, and the last page's `next` as `after`. To retry a submission safely,
+send the same `Idempotency-Key` header, within a day.
+
+## What's proved, and what's tested
+
+These are proved of the solver for every quote, in terms of the prices and bounds that the service computes:
+- An unexpired quote that's in range is rejected exactly when its price is beyond a bound. The reason
+  names that bound, and the search is never started.
+- At every step, the price error is at most 0 at the bracket's low end, and at least 0 at its high end.
+- A volatility is finite, isn't negative, and reprices its quote within the tolerance. The search checks
+  the tolerance on every call, and the proof is that no volatility gets past that check.
+- A quote is unconverged only after 100 iterations. An unsolved quote has a reason and no volatility.
+
+The database also refuses a row that's unsolved and has a volatility.
+
+These are only tested:
+- That the computed prices and bounds are Black-Scholes-Merton's, against 80-digit references and two
+  separate pricers. They're double-precision floats, so for a minute price, such as 1e-200, the formula's
+  own rounding can be larger than the tolerance.
+- That realistic quotes converge, most in under 10 iterations.
+- That each solution is saved with its own terms, even when fixes race, and that a retried batch is saved once.
+- Sign-in, keys, who may reach what, searches and exports.

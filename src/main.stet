@@ -1,5 +1,9 @@
 // The implied volatility desk: an HTTP service that keeps a team's option quotes in Postgres, with
 // the volatility that each implies. Any number of copies can share the database.
+//
+// A quote's terms (terms.stet) give a price curve (pricing.stet), which solver.stet searches.
+// book.stet saves the result, access.stet says who reaches which rows, and database.stet has the
+// tables. The other modules are routes. NOTES.md lists the rules that must always hold.
 
 import cores
 import settings
