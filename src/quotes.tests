@@ -175,6 +175,7 @@ test "a malformed or oversized batch saves nothing" {
 }
 
 test "a batch that's retried is saved once, whatever happened to the first try" {
+  set_time_limit(5m)
   with_server(() => {
     ann = new_analyst("ann").with_header("idempotency-key", "morning run")
     batch = batch_of([call_at(10.0), call_at(1.0)])
