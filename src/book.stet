@@ -46,6 +46,30 @@ pub data Solution is Row {
 
 pub Solution is Json { writes_null = true }
 
+// The bounds are those of the curve that the price was judged by. Without a curve there are none.
+spec fn shows_its_bounds(terms: Terms, solution: Solution) -> Bool {
+  if solver.has_bounds(terms) {
+    solution.lower_bound == Curve.of(terms).lower_bound
+      and solution.upper_bound == Curve.of(terms).upper_bound
+  } else {
+    solution.lower_bound is none and solution.upper_bound is none
+  }
+}
+
+// Whatever the formula is, a trader is never told something that the numbers beside it contradict,
+// or shown bounds that no price could meet.
+spec fn explains_itself(price: F64, solution: Solution) -> Bool {
+  if solution.lower_bound is some(lower) and solution.upper_bound is some(upper) {
+    0.0 <= lower <= upper
+      and upper.is_finite()
+      and (solution.reason == :below_discounted_intrinsic_value) == (price < lower)
+      and (solution.reason == :above_upper_bound) == (price > upper)
+      and (solution.status is not :rejected) == (lower <= price <= upper)
+  } else {
+    solution.reason == :expired or solution.reason == :out_of_range
+  }
+}
+
 fn solution_for(terms: Terms) -> Solution {
   claim (result.status is :solved) == (result.volatility is not none)
   claim (result.status is :solved) == (result.reason is none)
@@ -55,10 +79,15 @@ fn solution_for(terms: Terms) -> Solution {
 
   claim (result.reason == :below_discounted_intrinsic_value) == solver.is_too_cheap(terms)
   claim (result.reason == :above_upper_bound) == solver.is_too_dear(terms)
+  claim (result.reason == :expired) == solver.has_expired(terms)
+  claim (result.reason == :out_of_range) == solver.is_out_of_range(terms)
+  claim (result.reason == :iteration_limit) == (result.status is :unconverged)
   claim (result.status is :rejected)
     == (solver.is_too_cheap(terms) or solver.is_too_dear(terms) or not solver.has_bounds(terms))
   claim if result.status is :rejected { result.iterations == 0 }
   claim if result.status is :unconverged { result.iterations == 100 }
+  claim shows_its_bounds(terms, result)
+  claim explains_itself(terms.price, result)
 
   outcome = solver.solve(terms)
   solution = match outcome {

@@ -19,6 +19,8 @@ pub type Curve {
 
 // The curve means nothing unless the option expires after it was quoted, and `is_in_range`.
 pub fn Curve.of(terms: Terms) -> Curve {
+  claim if result.is_in_range() { 0.0 <= result.lower_bound <= result.upper_bound <= 1e100 }
+
   years = F64(terms.expiry.day_number() - terms.quoted_on.day_number()) / 365.0
   (carry, interest) = (terms.dividend_yield * years, terms.rate * years)
   (spot_now, strike_now) = (terms.spot * (-carry).exp(), terms.strike * (-interest).exp())
@@ -30,6 +32,11 @@ pub fn Curve.of(terms: Terms) -> Curve {
   // Deep in the money, a fair price equals the intrinsic value to its last digit. So the bound is
   // lowered by what rounding can have added to it, or many such prices would be rejected.
   rounding = received * F64.epsilon() * (8.0 + 2.0 * (carry.abs() + interest.abs()))
+  prove -1e8 <= years <= 1e8
+  prove not carry.is_nan() and not interest.is_nan()
+  prove 8.0 + 2.0 * (carry.abs() + interest.abs()) >= 8.0
+  prove if 1e-100 <= received <= 1e100 { received * F64.epsilon() >= 1e-120 }
+  prove if 1e-100 <= received <= 1e100 { rounding >= 0.0 }
 
   Curve {
     lower_bound: max(received - paid - rounding, 0.0),

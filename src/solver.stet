@@ -19,8 +19,16 @@ pub spec fn reprices(terms: Terms, volatility: F64) -> Bool {
   (Curve.of(terms).price_at(volatility) - terms.price).abs() <= 1e-9 * terms.price
 }
 
+pub spec fn has_expired(terms: Terms) -> Bool {
+  terms.expiry.day_number() <= terms.quoted_on.day_number()
+}
+
+pub spec fn is_out_of_range(terms: Terms) -> Bool {
+  not has_expired(terms) and not Curve.of(terms).is_in_range()
+}
+
 pub spec fn has_bounds(terms: Terms) -> Bool {
-  terms.expiry.day_number() > terms.quoted_on.day_number() and Curve.of(terms).is_in_range()
+  not has_expired(terms) and not is_out_of_range(terms)
 }
 
 pub spec fn is_too_cheap(terms: Terms) -> Bool {
@@ -34,7 +42,8 @@ pub spec fn is_too_dear(terms: Terms) -> Bool {
 pub fn solve(terms: Terms, limit: Size = max_iterations) -> Outcome {
   claim (result is :rejected(:below_discounted_intrinsic_value)) == is_too_cheap(terms)
   claim (result is :rejected(:above_upper_bound)) == is_too_dear(terms)
-  claim (result is :rejected(:expired | :out_of_range)) == not has_bounds(terms)
+  claim (result is :rejected(:expired)) == has_expired(terms)
+  claim (result is :rejected(:out_of_range)) == is_out_of_range(terms)
   claim if result is :rejected(_) { search never called }
   claim if result is :solved(volatility, iterations) {
     reprices(terms, volatility) and iterations <= limit

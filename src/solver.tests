@@ -66,6 +66,18 @@ expect solve(option(:call, 100.2, 100.0, 30, price: 0.2)) == :solved(0.0, 0)
 expect solve(option(:call, 100.0, 100.0, each(0, -1), price: 1.0)) == :rejected(:expired)
 expect solve(option(:put, 100.0, 100.0, 2_000_000, 0.5, price: 1.0)) == :rejected(:out_of_range)
 
+// Having expired comes first, whatever else is wrong.
+expect solve(option(:call, 1e200, 100.0, each(0, -1), price: -1.0)) == :rejected(:expired)
+
+test "the range ends at 1e-100 and 1e100, for the spot and for the strike" {
+  kind = each(Kind.all)
+  (inside, outside) = each((1e-100, (1e-100).nextafter(0.0)), (1e100, (1e100).nextafter(1e300)))
+  expect solve(option(kind, inside, 1.0, 30)) != :rejected(:out_of_range)
+  expect solve(option(kind, 1.0, inside, 30)) != :rejected(:out_of_range)
+  expect solve(option(kind, outside, 1.0, 30)) == :rejected(:out_of_range)
+  expect solve(option(kind, 1.0, outside, 30)) == :rejected(:out_of_range)
+}
+
 test "a search that reaches its limit gives no volatility" {
   terms = option(:call, 100.0, 130.0, 90, price: 0.5)
   :solved(_, needed) = solve(terms) else panic("it's solved")
