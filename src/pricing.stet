@@ -7,6 +7,10 @@ import ./terms { Terms }
 // digit of a float.
 pub const max_volatility = 2000.0
 
+// Up to here, the price equals its lower bound in the same way. Much below it, the formula's
+// deviation would round to 0, and at the money it would divide 0 by that.
+const min_volatility = 1e-300
+
 // One option's price curve. It rises from `lower_bound` at no volatility to `upper_bound`.
 pub type Curve {
   pub readonly lower_bound: F64,  // the discounted intrinsic value
@@ -51,7 +55,7 @@ pub fn Curve.of(terms: Terms) -> Curve {
 pub fn Curve.is_in_range(self) -> Bool { 1e-100 <= @smaller and @larger <= 1e100 }
 
 pub fn Curve.price_at(self, volatility: F64) -> F64 {
-  if volatility <= 0.0 { return @lower_bound }
+  if volatility <= min_volatility { return @lower_bound }
   if volatility >= max_volatility { return @upper_bound }
   @lower_bound + @time_value(volatility)
 }

@@ -1,4 +1,5 @@
 import ./samples { Market, option, references }
+import ./terms { Kind }
 
 fn agrees(a: F64, b: F64) -> Bool { a.is_near(b, 1e-11 * b) }
 
@@ -42,3 +43,24 @@ test "rounding never lifts the lower bound above the intrinsic value as it's wri
 }
 
 expect not Curve.of(option(:call, 100.0, 100.0, 365, rate: each(-1e3, 1e3))).is_in_range()
+
+test "a curve has a price at the smallest volatility" {
+  curve = Curve.of(option(:call, 100.0, each(100.0, 101.0), 1))
+  expect curve.price_at(5e-324) == curve.lower_bound
+}
+
+// The prover can't follow `ln` or `erfc`, so this is the only check that they never give NaN here.
+test "a curve that's in range has a finite price at every size of volatility" {
+  sizes = [1e-100, 1.0, (1.0).nextafter(2.0), 1e100]
+  (kind, days) = (each(Kind.all), each(1, 365, 2_000_000))
+  for spot in sizes {
+    for strike in sizes {
+      curve = Curve.of(option(kind, spot, strike, days))
+      var volatility = 5e-324
+      while volatility < 2.0 * max_volatility {
+        expect curve.price_at(volatility).is_finite()
+        volatility *= 2.0
+      }
+    }
+  }
+}
