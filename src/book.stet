@@ -71,6 +71,8 @@ spec fn explains_itself(price: F64, solution: Solution) -> Bool {
 }
 
 fn solution_for(terms: Terms) -> Solution {
+  claim never panics
+  claim terminates
   claim (result.status is :solved) == (result.volatility is not none)
   claim (result.status is :solved) == (result.reason is none)
   claim if result.volatility is some(volatility) {

@@ -40,6 +40,9 @@ pub spec fn is_too_dear(terms: Terms) -> Bool {
 }
 
 pub fn solve(terms: Terms, limit: Size = max_iterations) -> Outcome {
+  // One quote can't take its batch down with it.
+  claim never panics
+
   claim (result is :rejected(:below_discounted_intrinsic_value)) == is_too_cheap(terms)
   claim (result is :rejected(:above_upper_bound)) == is_too_dear(terms)
   claim (result is :rejected(:expired)) == has_expired(terms)
@@ -111,17 +114,20 @@ fn Bracket.confine(self, proposal: F64) -> F64 {
   if @low < middle < @high { middle } else { @high }  // The ends may have no float between them.
 }
 
-// Moves to `volatility` the end whose price error has the same sign.
+// Moves to `volatility` the end whose price error has the same sign. That the formula always gives
+// a number is only tested. If it didn't, the error would have no sign, so neither end moves, and
+// at worst the quote ends as unconverged.
 fn Bracket.narrow(edit self, volatility: F64) {
   proved require @low <= volatility <= @high
+  claim identical(@curve, old @curve) and identical(@price, old @price)
+  claim old @low <= @low and @high <= old @high
+  claim @low == volatility or @high == volatility or @curve.price_at(volatility).is_nan()
 
   model_price = @curve.price_at(volatility)
   if model_price <= @price {
     @low = volatility
   } else if model_price >= @price {
     @high = volatility
-  } else {
-    panic("a curve that's in range has a price at every volatility")
   }
 }
 

@@ -88,6 +88,12 @@ test "a search that reaches its limit gives no volatility" {
 // At the money, the formula subtracts two numbers near 50, so it can't tell this price from 0.
 expect solve(option(:call, 100.0, 100.0, 365, price: 1e-20)) == :unconverged(100)
 
+test "a search whose prices aren't numbers ends as unconverged" {
+  curve = Curve.of(option(:call, 100.0, 100.0, -1))  // `solve` would reject this as expired.
+  expect curve.price_at(0.2).is_nan()
+  expect search(curve, 10.0, 100) == :unconverged(100)
+}
+
 test "any terms get an answer" (terms: Terms) { _ = solve(terms) }
 
 test "extreme terms inside their bounds get an answer" {
