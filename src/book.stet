@@ -4,8 +4,8 @@ import error
 import format { Flat }
 import json { Json }
 import sql { Row }
-import server/db { Tx }
-import server/http { SignedIn }
+import server/db { Db, Tx }
+import server/http { Patch, SignedIn }
 import server/row_ids { Id }
 import ./access { Quotes }
 import ./pricing { Curve }
@@ -109,29 +109,76 @@ fn solution_for(terms: Terms) -> Solution {
 
 pub data Quote is Csv, Json, Row { id: Id<Quotes>, terms: Flat<Terms>, solution: Flat<Solution> }
 
+// The solution is the one for these very terms, so all that's claimed of `solution_for` is true of
+// the quote. The part that a position's mark depends on is spelled out.
+spec fn is_up_to_date(quote: Quote) -> Bool {
+  (terms, solution) = (quote.terms.value, quote.solution.value)
+  identical(solution, solution_for(terms))
+    and if solution.volatility is some(volatility) { solver.reprices(terms, volatility) }
+}
+
 fn solved_quote(id: Id<Quotes>, terms: Terms) -> Quote {
+  claim is_up_to_date(result) and identical(result.terms.value, terms) and result.id == id
+
   Quote { id, terms: Flat(terms), solution: Flat(solution_for(terms)) }
 }
 
 // Returns the new quotes in the order of `batch`.
 pub fn add_all(edit tx: Tx, caller: SignedIn<Text>, batch: [Terms]) -> List<Quote> {
-  // Taking the ids first lets one statement insert every row.
-  ids = tx.execute_all<Id<Quotes>>(
-    "select nextval('quote_id_seq') as id from generate_series(1, {batch.size}::int) order by id"
-  )
+  claim if succeeds {
+    result.size == batch.size
+      and every i, quote in result { identical(quote.terms.value, batch[i]) }
+  }
+
+  claim before Tx.insert_all<Quotes, sql.Everyone, Quote>(_, _, items, _) {
+    every quote in items { is_up_to_date(quote) }
+  }
+
+  // That one insert is the only write, and it has the quotes that are returned.
+  claim if succeeds {
+    any Tx.insert_all<Quotes, sql.Everyone, Quote>(_, _, items, _) returned _ {
+      identical(items, result)
+    }
+  }
+
+  claim Tx.insert_all.calls.size <= 1
+  claim never uses Db.write except [Tx.insert_all, take_ids]
+
+  ids = take_ids(edit tx, batch.size)
   quotes = List.filled_by(batch.size, i => solved_quote(ids[i], batch[i]))
   _ = tx.insert_all(access.writable_book(caller), quotes)
   quotes
+}
+
+// Taking the ids first lets one statement insert every row.
+fn take_ids(edit tx: Tx, count: Size) -> List<Id<Quotes>> {
+  claim never uses access.writable_book
+
+  tx.execute_all<Id<Quotes>>(
+    "select nextval('quote_id_seq') as id from generate_series(1, {count}::int) order by id"
+  )
 }
 
 pub fn find(edit tx: Tx, caller: SignedIn<Text>, id: Id<Quotes>) -> Quote {
   error.found(tx.find<Quote>(access.book(caller), id))
 }
 
-// `before` has to come from this transaction, or another analyst's fix could be mixed with this
-// one.
-pub fn revise(edit tx: Tx, caller: SignedIn<Text>, before: Quote, terms: Terms) -> Quote {
-  after = solved_quote(before.id, terms)
+pub fn revise(edit tx: Tx, caller: SignedIn<Text>, id: Id<Quotes>, patch: Patch<Terms>) -> Quote {
+  // `save` writes only the fields that differ, so it has to be told what the row really holds.
+  claim before Tx.save<Quotes, sql.Everyone, Quote>(_, _, was, now) {
+    is_up_to_date(now) and any find returned stored { identical(stored, was) }
+  }
+
+  // That one save is the only write, and it has the quote that's returned.
+  claim if succeeds {
+    any Tx.save<Quotes, sql.Everyone, Quote>(_, _, _, now) returned _ { identical(now, result) }
+  }
+
+  claim Tx.save.calls.size <= 1
+  claim never uses Db.write except [Tx.save]
+
+  before = find(edit tx, caller, id)
+  after = solved_quote(id, patch.applied_to(before.terms.value))
   tx.save(access.writable_book(caller), before, after)
   after
 }

@@ -17,12 +17,26 @@ import server/session
 import server/session_sql
 import ./access
 import ./accounts
+import ./book
 import ./database
 import ./export
 import ./quotes
 import ./saved_filters
 import ./script_keys
 import ./search
+
+// Only three functions change the book, and the two that save a quote prove that its solution is
+// up to date. A new write belongs in one of those, or needs the same claims before it's listed
+// here.
+claim never uses access.writable_book except [book.add_all, book.revise, book.remove]
+
+claim never uses Db.write except [
+  book.add_all,
+  book.revise,
+  book.remove,
+  saved_filters.add_filter,
+  saved_filters.delete_filter,
+]
 
 fn add_routes(edit router: http.Router<Text>) {
   accounts.add_routes(edit router)

@@ -45,8 +45,7 @@ fn fix_quote(
   id: Id<Quotes>,
   patch: http.Patch<Terms>,
 ) -> Quote {
-  quote = book.find(edit tx, caller, id)
-  book.revise(edit tx, caller, quote, patch.applied_to(quote.terms.value))
+  book.revise(edit tx, caller, id, patch)
 }
 
 fn delete_quote(caller: SignedIn<Text>, edit tx: Tx, id: Id<Quotes>) {
