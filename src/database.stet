@@ -66,5 +66,33 @@ pub Migrations is db.Schema {
           unique (owner_id, name))
         """,
     ),
+    // These also bind a migration or another program, which no proof covers. Earlier builds already
+    // keep them.
+    db.step(
+      "check_quote_reason",
+      """
+        alter table quote
+          add constraint reason_fits_the_numbers check (reason is not distinct from case
+            when expiry <= quoted_on then 'expired'
+            when lower_bound is null then 'out_of_range'
+            when price < lower_bound then 'below_discounted_intrinsic_value'
+            when price > upper_bound then 'above_upper_bound'
+            when status = 'unconverged' then 'iteration_limit' end) not valid,
+          add constraint unconverged_is_not_rejected
+            check (status <> 'unconverged' or reason = 'iteration_limit') not valid,
+          add constraint bounds_in_order check (case
+            when lower_bound is null or upper_bound is null then num_nulls(lower_bound, upper_bound) = 2
+            else 0 <= lower_bound and lower_bound <= upper_bound and quoted_on < expiry end) not valid
+        """,
+    ).ignorable(),
+    db.step(
+      "validate_quote_reason",
+      """
+        alter table quote
+          validate constraint reason_fits_the_numbers,
+          validate constraint unconverged_is_not_rejected,
+          validate constraint bounds_in_order
+        """,
+    ).ignorable(),
   ]
 }

@@ -70,6 +70,20 @@ pub fn fill_book(analyst: TestClient) {
   expect analyst.post("/quotes/bulk", batch).status() == 201
 }
 
+// Saves quotes 1 to 6: solved, too cheap, too dear, expired, out of range and unconverged.
+pub fn add_each_outcome(analyst: TestClient) {
+  batch = batch_of([
+    call_at(10.0),
+    call_at(1.0),
+    call_at(101.0),
+    call_at(10.0, expiry: "2027-03-01"),
+    call_at(10.0).replace("0.05", "-1e308"),
+    call_at(1e-20).replace("0.05", "0"),
+  ])
+
+  expect analyst.post("/quotes/bulk", batch).status() == 201
+}
+
 // Follows a list's pages to the end, two items at a time.
 pub fn listed_ids(client: TestClient, path: Str, query: Str = "") -> List<Int> {
   var ids = List<Int>(), after = ""
