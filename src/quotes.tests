@@ -23,6 +23,9 @@ test "a malformed quote is refused, with the field at fault" {
     ("kind", `"call"`, `"straddle"`),
     ("expiry", `2028-02-29`, `2027-02-29`),
     ("underlying", `"ACME"`, `"ACME "`),
+    ("underlying", `"ACME"`, `"AC\u0000ME"`),
+    ("expiry", `2028-02-29`, `0000-01-01`),
+    ("quoted_on", `2027-03-01`, `0000-01-01`),
   )
 
   with_server(() => {
