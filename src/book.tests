@@ -44,3 +44,79 @@ test "the database keeps the most extreme numbers and dates" {
 
   with_server(() => expect_saved(new_analyst("ann"), batch))
 }
+
+// There are few slots, so that actions often meet at one quote, or at one that's gone.
+type Slot = Int where 1 <= it <= 4
+type Pricing = fair | too_cheap | too_dear
+data Offer { market: Market, pricing: Pricing }
+
+type Action = add(Offer, Offer) | fix(Slot, Offer) | fix_price(Slot, Pricing) | delete(Slot) | crash
+type Actions = List<Action> where it.size <= 12
+
+fn Offer.terms(self) -> Terms {
+  (lower, upper) = (@market.textbook_price(1e-15), @market.textbook_price(1e6))
+  @market.quoted_at(match @pricing {
+    :fair => @market.textbook_price(@market.volatility()).clamp(lower + 1e-9, upper - 1e-9)
+    :too_cheap => lower - 1e-9
+    :too_dear => upper + 1e-9
+  })
+}
+
+// Judges a quote by the textbook's formula alone.
+fn Offer.expect_in(self, quote: Quote) {
+  (terms, solution) = (quote.terms.value, quote.solution.value)
+  expect terms == @terms()
+  expect solution.lower_bound is some(lower) and lower.is_near(@market.textbook_price(1e-15), 1e-11)
+  expect solution.upper_bound is some(upper) and upper.is_near(@market.textbook_price(1e6), 1e-11)
+  match @pricing {
+    :fair => expect solution.volatility is some(volatility)
+      and @market.textbook_price(max(volatility, 1e-15)).is_near(terms.price, 1.1e-9 * terms.price)
+    :too_cheap => expect solution.reason == :below_discounted_intrinsic_value
+    :too_dear => expect solution.reason == :above_upper_bound
+  }
+}
+
+test "the book agrees with a plain map of offers, after any adds, fixes and deletes" (
+  actions: Actions,
+) {
+  with_server(() => {
+    ann = new_analyst("ann")
+    var model = Map<Int, Offer>()
+    for action in actions {
+      match action {
+        :add(first, second) => {
+          saved = ann.post("/quotes/bulk", batch_of([
+            json.encode(first.terms()),
+            json.encode(second.terms()),
+          ]))
+          model[saved.int_at("quotes.0.id")] = first
+          model[saved.int_at("quotes.1.id")] = second
+        }
+        :fix(id, offer) => {
+          status = ann.patch("/quotes/{id}", json.encode(offer.terms())).status()
+          expect status == if model.has(id) { 200 } else { 404 }
+          if model.has(id) { model[id] = offer }
+        }
+        :fix_price(id, pricing) => if edit model.get(id) is some(offer) {
+          offer.pricing = pricing
+          patch = json.object().put("price", offer.terms().price).finish()
+          expect ann.patch("/quotes/{id}", patch).status() == 200
+        }
+        :delete(id) => {
+          expect ann.delete("/quotes/{id}").status() == if model.has(id) { 204 } else { 404 }
+          model.retain((other, _) => other != id)
+        }
+        :crash => {
+          kill()
+          start([])
+        }
+      }
+
+      listed = ann.get("/quotes")
+      expect listed.int_at("items.size") == model.size
+      for i, offer in model.values() {
+        offer.expect_in(json.decode<Quote>(listed.json_at("items.{i}")))
+      }
+    }
+  })
+}
