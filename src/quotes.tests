@@ -130,11 +130,13 @@ test "a client can't set a solution, or save bad terms by a fix" {
 }
 
 test "fixes made at once leave the volatility that all of them imply together" {
+  set_time_limit(5m)
   with_server(() => {
     ann = new_analyst("ann")
     _ = ann.post("/quotes", call_at(7.0).replace("0.05", "0.01").replace(`"spot":100`, `"spot":95`))
     patches = [`{"price":10.450583572185565}`, `{"rate":0.05}`, `{"spot":100}`]
-    statuses = tasks.map_index(3, i => ann.patch("/quotes/1", patches[i]).status())
+    statuses =
+      simulate(only: [], () => tasks.map_index(3, i => ann.patch("/quotes/1", patches[i]).status()))
     expect statuses == [200, 200, 200]
     expect float_at(ann.get("/quotes/1"), "volatility").is_near(0.2, 1e-9)
   })
@@ -146,6 +148,20 @@ test "a deleted quote is gone" {
     _ = ann.post("/quotes", call_at(10.0))
     expect ann.delete("/quotes/1").status() == 204
     expect ann.get("/quotes/1").status() == 404 and ann.delete("/quotes/1").status() == 404
+  })
+}
+
+test "a fix that races a delete doesn't bring the quote back" {
+  set_time_limit(5m)
+  with_server(() => {
+    ann = new_analyst("ann")
+    _ = ann.post("/quotes", call_at(10.0))
+    (fixed, deleted) = simulate(only: [], () => {
+      tasks.all(() => ann.patch("/quotes/1", `{"price":9}`), () => ann.delete("/quotes/1"))
+    })
+
+    expect fixed.status() is 200 | 404 and deleted.status() == 204
+    expect ann.get("/quotes/1").status() == 404
   })
 }
 
@@ -182,7 +198,9 @@ test "a batch that's retried is saved once, whatever happened to the first try" 
   with_server(() => {
     ann = new_analyst("ann").with_header("idempotency-key", "morning run")
     batch = batch_of([call_at(10.0), call_at(1.0)])
-    _ = simulate(() => ann.post("/quotes/bulk", batch))
+    first = simulate(() => ann.post("/quotes/bulk", batch))
+    count = quote_count()
+    expect count == "2" or (count == "0" and first.end is not :status(201))
     expect becomes_true(2m, () => ann.post("/quotes/bulk", batch).end is :status(201))
     expect quote_count() == "2"
   })
