@@ -33,7 +33,7 @@
 - A quote is solved as of `quoted_on`, and stays as it is when its expiry passes.
 - An underlying has 1 to 64 characters, and a search matches it exactly, including its case.
 - A search with no `sort` is in order of id. A page has at most 1,000 quotes.
-- An export shows the book at one moment, and is cut off after 10 minutes.
+- An export shows the book at one moment, and is cut off after 10 minutes, or if its client reads nothing for one.
 - An analyst can't have two filters with one name. To change a filter, delete it and save it again.
 - A session lasts 30 days. A new password, or being disabled, ends an analyst's sessions and keys.
 - There is no password reset. An admin disables that account and adds another.

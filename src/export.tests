@@ -1,5 +1,6 @@
-import server/scenarios { Reply }
-import ./desk { call_at, fill_book, new_analyst, with_server }
+import tasks
+import server/scenarios { Reply, TestClient, wait, write }
+import ./desk { batch_of, call_at, fill_book, new_analyst, with_server }
 
 with scenarios
 
@@ -41,5 +42,65 @@ test "an underlying can't run as a spreadsheet's formula" {
     ann = new_analyst("ann")
     _ = ann.post("/quotes", call_at(10.0, underlying: "=1+1"))
     expect cells(ann.get("/quotes.csv"))[1][1] == "'=1+1"
+  })
+}
+
+// Saves quotes 1 to 3000. Their export is about five times what a scene's connection holds unread.
+fn fill_large_book(analyst: TestClient) {
+  for price in [10.0, 11.0, 12.0] {
+    expect analyst.post("/quotes/bulk", batch_of(List.filled(1000, call_at(price)))).status() == 201
+  }
+}
+
+// Asks for an export and reads none of it, so that the server is held up partway through.
+fn begin_export(analyst: TestClient, path: Str) {
+  headers = analyst.headers.map(((name, value)) => "{name}: {value}\r\n").join("")
+  _ = write("slow reader", "GET {path} HTTP/1.1\r\nhost: 127.0.0.1\r\n{headers}\r\n", 0s)
+  wait(2s)
+}
+
+fn finish_export() -> Reply {
+  [reply] = write("slow reader", "", 5s) else panic("there's one reply")
+  reply
+}
+
+test "an export shows the book as it was, while quotes are fixed, deleted and added" {
+  set_time_limit(2m)
+  path = each("/quotes.csv", "/quotes.csv?status=solved&sort=price", "/filters/1/quotes.csv")
+  with_server(() => {
+    (ann, bo) = (new_analyst("ann"), new_analyst("bo"))
+    _ = ann.post("/filters", `{"name":"Marks","status":"solved","sort":"price"}`)
+    fill_large_book(ann)
+    before = ann.get(path)
+    expect cells(before).size == 3001
+
+    // Quotes 1 to 3 have been sent by now, and those from 2998 haven't. These changes move a quote
+    // each way across that line, and take one on each side out of the search and out of the book.
+    begin_export(ann, path)
+    statuses = tasks.map_index(7, i => match i {
+      0 => bo.patch("/quotes/1", `{"price":13}`).status()
+      1 => bo.patch("/quotes/3000", `{"price":9}`).status()
+      2 => bo.patch("/quotes/2", `{"price":101}`).status()
+      3 => bo.patch("/quotes/2999", `{"price":101}`).status()
+      4 => bo.delete("/quotes/3").status()
+      5 => bo.delete("/quotes/2998").status()
+      else => bo.post("/quotes", call_at(14.0)).status()
+    })
+
+    expect statuses == [200, 200, 200, 200, 204, 204, 201]
+    expect finish_export().body == before.body
+    expect ann.get(path).body != before.body
+  })
+}
+
+// This also shows that `begin_export` does leave an export unfinished.
+test "a stalled export is cut off, and can't be taken for a whole one" {
+  set_time_limit(2m)
+  with_server(() => {
+    ann = new_analyst("ann")
+    fill_large_book(ann)
+    begin_export(ann, "/quotes.csv")
+    wait(90s)
+    expect finish_export().end is :truncated
   })
 }
