@@ -1,5 +1,8 @@
-import server/scenarios
-import ./desk { fill_book, listed_ids, new_analyst, with_server }
+import json
+import server/scenarios { TestClient }
+import ./desk { add_each_outcome, fill_book, listed_ids, new_analyst, with_server }
+import ./samples { option }
+import ./terms { Terms }
 
 with scenarios
 
@@ -17,7 +20,7 @@ test "the book is filtered by underlying, expiry and status" {
   })
 }
 
-test "a filter and a sort order can use any field" {
+test "a filter can join conditions, and be used with a status and a sort order" {
   with_server(() => {
     ann = new_analyst("ann")
     fill_book(ann)
@@ -31,11 +34,78 @@ test "a filter and a sort order can use any field" {
   })
 }
 
+// One quote's value in one field. These compare as a search should, with null as the largest.
+data Cell is Ordered { is_null: Bool, number: F64, text: Text }
+
+fn Cell.of(value: json.Node) -> Cell {
+  Cell {
+    is_null: not value.has_value(),
+    number: value.as_float() else 0.0,
+    text: value.as_text() else "",
+  }
+}
+
+fn Cell.in_filter(self) -> Text {
+  if @is_null { return "null" }
+  if @text.is_empty() { return "{@number}" }
+  if Date.parse(@text) is some(day) { "{day}" } else { json.quote(@text) }
+}
+
+// Saves quotes 1 to 9, which no two fields put in the same order.
+fn fill_varied_book(analyst: TestClient) {
+  add_each_outcome(analyst)
+  for terms in [
+    Terms { ..option(:put, 9.25, 95.5, 109, 0.01, 0.02, price: 86.5), underlying: "BOLT" },
+    Terms { ..option(:call, 1200.5, 1000.0, 700, -0.005, 0.01, price: 300.0), underlying: "ABLE" },
+    Terms {
+      ..option(:put, 80.0, 120.0, 30, 0.1, price: 45.25),
+      quoted_on: Date { year: 2026, month: 12, day: 31 },
+    },
+  ] {
+    expect analyst.post("/quotes", json.encode(terms)).status() == 201
+  }
+}
+
+// The fields are those of a quote's JSON, so one that's added later is tried too.
+test "a filter and a sort order can use any field" {
+  set_time_limit(2m)
+  with_server(() => {
+    ann = new_analyst("ann")
+    fill_varied_book(ann)
+    page = json.parse(ann.get("/quotes").body)
+    quotes = page.at("items")
+    var orders = Set<List<Int>>()
+    for member in quotes.item(0).entries() {
+      field = member.name
+      cells = List.filled_by(9, i => Cell.of(quotes.item(i).at(field)))
+      ids = List.filled_by(9, i => i + 1)
+      rising = ids.sorted_by(id => cells[id - 1])
+      expect listed_ids(ann, "/quotes", "sort={field}") == rising
+      expect listed_ids(ann, "/quotes", "sort=-{field},-id") == rising.reversed()
+      orders.add(rising)
+
+      for cell in cells {
+        value = cell.in_filter()
+        expect matching(ann, "{field} = {value}") == ids.filter(id => cells[id - 1] == cell)
+        if cell.is_null { continue }
+        expect matching(ann, "{field} < {value}") == ids.filter(id => cells[id - 1] < cell)
+      }
+    }
+
+    expect orders.size == 16
+  })
+}
+
+fn matching(analyst: TestClient, filter: Str) -> List<Int> {
+  listed_ids(analyst, "/quotes", "filter={filter.percent_encode()}")
+}
+
 test "a search that makes no sense is refused" {
   with_server(() => {
     ann = new_analyst("ann")
     for query in [
       "status=stale", "expiry=soon", "filter=price%3E", "filter=delta%3E1", "sort=delta",
+      "expiry=0000-01-01", "filter=expiry%3E0000-01-01", "underlying=A%00", "filter=kind%3D'%00'",
     ] {
       expect ann.get("/quotes?{query}").status() == 400
     }
