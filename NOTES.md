@@ -14,6 +14,8 @@
   has none left, and is rejected as `expired`.
 - **Who may join, and who sees what?** The team has one book, and any analyst may read, fix or delete
   any quote. So nobody signs up alone: an admin adds each analyst.
+- **Is it a secret how many filters the others have saved?** I took it not to be. Filters are numbered
+  across the team, so a new one's id gives that count, and nothing about whose they are or what they say.
 
 ## Rules that must always hold
 1. A price below the discounted intrinsic value, or above the upper bound, is rejected before any

@@ -1,6 +1,7 @@
 import json
 import server/access_test { Customer }
-import server/scenarios
+import server/scenarios { Reply, TestClient, anonymous }
+import server/two_worlds
 import ./desk { batch_of, call_at, new_analyst, new_script, password_of, signed_in, with_server }
 
 with scenarios
@@ -36,4 +37,40 @@ test "analysts share the book and nothing else, and strangers reach nothing" {
     :shared_reply("GET /filters/:id/quotes"),
     :shared_reply("GET /filters/:id/quotes.csv"),
   ])
+}
+
+fn save_filter(analyst: TestClient, name: Str, filter: Str) -> Reply {
+  analyst.post("/filters", json.object().put("name", name).put("filter", filter).finish())
+}
+
+// Filters are numbered across the team, so a new one's id counts the others' (see NOTES.md). The
+// next test shows that saving one gives away no more than that.
+test "nobody else can tell that an analyst has a filter or a key, but by a new filter's id" {
+  set_time_limit(10m)
+  two_worlds.run(with_server, except: ["POST /filters"], worlds => {
+    (ann, bo) = (new_analyst("ann"), new_analyst("bo"))
+    _ = bo.post("/quotes", call_at(10.0))
+    _ = save_filter(bo, "Dear", "price > 5")
+    outsiders = [bo, new_script(bo).0, signed_in("admin"), anonymous()]
+    _ = worlds.secretly(owner: ann, outsiders: outsiders, () => {
+      _ = new_script(ann)
+      save_filter(ann, "Takeover", `underlying = "ACME"`)
+    })
+  })
+}
+
+test "another analyst can't tell what a filter is called, or what it looks for" {
+  set_time_limit(10m)
+  two_worlds.run(with_server, worlds => {
+    (ann, bo) = (new_analyst("ann"), new_analyst("bo"))
+    _ = bo.post("/quotes", call_at(10.0))
+    _ = worlds.secretly_either(
+      owner: ann,
+      outsiders: [bo],
+      () => save_filter(ann, "Takeover", `underlying = "ACME"`),
+      () => save_filter(ann, "Default", "price < 1"),
+    )
+
+    _ = save_filter(bo, "Takeover", "price > 1")
+  })
 }
