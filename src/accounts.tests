@@ -1,5 +1,7 @@
-import server/scenarios { anonymous, as_user }
-import ./desk { call_at, credentials, signed_in, new_analyst, password_of, with_server }
+import server/scenarios {
+  anonymous, as_user, checkpoint, count_writes_containing, day, move_clock, wait,
+}
+import ./desk { batch_of, call_at, credentials, signed_in, new_analyst, password_of, with_server }
 
 with scenarios
 
@@ -48,5 +50,38 @@ test "a disabled analyst is shut out, and their quotes stay in the book" {
 
     expect admin.post("/analysts/{id}/enable", "").status() == 204
     expect signed_in("ann").get("/quotes/1").status() == 200
+  })
+}
+
+test "a session ends after 30 days, even if it's in use" {
+  with_server(() => {
+    ann = new_analyst("ann")
+    move_clock(day * 30 - 1h)
+    expect ann.get("/quotes").status() == 200
+    move_clock(2h)
+    expect ann.get("/quotes").status() == 401
+  })
+}
+
+test "no password, session or key reaches the log or the database" {
+  with_server(() => {
+    since = checkpoint()
+    ann = new_analyst("ann")
+    session = anonymous().post("/login", credentials("ann")).text_at("token")
+    request = json.object().put("label", "morning run").put("password", password_of("ann")).finish()
+    key = ann.with_header("idempotency-key", "once").post("/keys", request).text_at("key")
+    for token in [session, key] {
+      client = anonymous().with_header("authorization", "Bearer {token}")
+      expect client.post("/quotes/bulk", batch_of([call_at(10.0)])).status() == 201
+      expect client.get("/analysts").status() >= 400
+    }
+
+    expect anonymous().post("/login", `{"name":"ann","password":"a wrong guess"}`).status() == 401
+    wait(10s)
+
+    expect since.places_reached("morning run") == [:peer("sql")]  // So a text would be seen.
+    for secret in [password_of("admin"), password_of("ann"), "a wrong guess", session, key] {
+      expect since.places_reached(secret) == [] and count_writes_containing(secret) == 0
+    }
   })
 }
