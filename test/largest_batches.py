@@ -71,9 +71,7 @@ def submit(key, number):
     return {saved["id"]: sent for saved, sent in zip(json.loads(reply)["quotes"], made)}
 
 
-def check_book():
-    token = json.loads(call("/login", body={"name": "admin", "password": PASSWORD}))["token"]
-    key = json.loads(call("/keys", token, {"label": "pricer", "password": PASSWORD}))["key"]
+def check_book(token, key):
     sent = {}
     with ThreadPoolExecutor(4) as pool:
         for batch in pool.map(lambda number: submit(key, number), range(BATCHES)):
@@ -93,6 +91,23 @@ def check_book():
             assert row["status"] == "solved" and abs(error) <= 1.1e-9 * quote["price"], (error, row)
 
 
+def check_slowest_batch(key):
+    """Every quote here takes all 100 iterations, and together they have to fit a request's CPU limit."""
+    quote = {
+        "underlying": "ACME",
+        "kind": "call",
+        "strike": 100,
+        "expiry": "2028-02-29",
+        "quoted_on": str(TODAY),
+        "spot": 100,
+        "rate": 0,
+        "price": 1e-20,
+    }
+    saved = json.loads(call("/quotes/bulk", key, {"quotes": [quote] * BATCH_SIZE}))["quotes"]
+    outcomes = [(row["status"], row["volatility"], row["iterations"]) for row in saved]
+    assert outcomes == [("unconverged", None, 100)] * BATCH_SIZE
+
+
 def wait_until_ready():
     for _ in range(300):
         try:
@@ -106,7 +121,10 @@ settings = dict(os.environ, ADMIN_NAME="admin", ADMIN_PASSWORD=PASSWORD)
 server = subprocess.Popen([os.environ["PROGRAM"]], env=settings)
 try:
     wait_until_ready()
-    check_book()
+    token = json.loads(call("/login", body={"name": "admin", "password": PASSWORD}))["token"]
+    key = json.loads(call("/keys", token, {"label": "pricer", "password": PASSWORD}))["key"]
+    check_book(token, key)
+    check_slowest_batch(key)
 finally:
     server.terminate()
     server.wait()
