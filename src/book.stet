@@ -163,6 +163,7 @@ pub fn find(edit tx: Tx, caller: SignedIn<Text>, id: Id<Quotes>) -> Quote {
   error.found(tx.find<Quote>(access.book(caller), id))
 }
 
+// Changes some of a quote's terms, and solves it again.
 pub fn revise(edit tx: Tx, caller: SignedIn<Text>, id: Id<Quotes>, patch: Patch<Terms>) -> Quote {
   // `save` writes only the fields that differ, so it has to be told what the row really holds.
   claim before Tx.save<Quotes, sql.Everyone, Quote>(_, _, was, now) {

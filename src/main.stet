@@ -26,8 +26,7 @@ import ./script_keys
 import ./search
 
 // Only three functions change the book, and the two that save a quote prove that its solution is
-// up to date. A new write belongs in one of those, or needs the same claims before it's listed
-// here.
+// up to date. Have a new route call those, or give its write the same claims before you list it.
 claim never uses access.writable_book except [book.add_all, book.revise, book.remove]
 
 claim never uses Db.write except [

@@ -36,6 +36,8 @@ pub fn Curve.of(terms: Terms) -> Curve {
   // Deep in the money, a fair price equals the intrinsic value to its last digit. So the bound is
   // lowered by what rounding can have added to it, or many such prices would be rejected.
   rounding = received * F64.epsilon() * (8.0 + 2.0 * (carry.abs() + interest.abs()))
+
+  // The allowance is never negative or NaN, so the bounds are numbers, and in order.
   prove -1e8 <= years <= 1e8
   prove not carry.is_nan() and not interest.is_nan()
   prove 8.0 + 2.0 * (carry.abs() + interest.abs()) >= 8.0

@@ -85,6 +85,9 @@ fn search(curve: Curve, price: F64, limit: Size) -> Outcome {
 
   claim if result is :unconverged(iterations) { iterations == limit }
   claim if result is :unconverged(_) { Bracket.narrow.calls.size == limit }
+  claim before Bracket.narrow(held, _) {
+    identical(held.curve, curve) and identical(held.price, price)
+  }
 
   if is_close(curve, price, 0.0) { return :solved(0.0, 0) }
 
