@@ -19,18 +19,21 @@
 
 ## Rules that must always hold
 1. A price below the discounted intrinsic value, or above the upper bound, is rejected before any
-   iteration, and I'm told which bound it broke. No other price is rejected for a bound.
+   iteration, and I'm told which bound it broke. No other price is rejected for a bound, and the bounds
+   that I'm shown are the ones that it was judged by.
 2. The search never loses the root: at every step the price error changes sign across the bracket.
 3. A volatility in the book reprices its quote, as that quote now stands, within the tolerance.
 4. A quote that doesn't converge is marked unconverged only after the iteration limit, and has no volatility.
 5. A batch is saved whole or not at all, and retrying it under its idempotency key doesn't save it twice.
+   No well-formed quote keeps the rest of its batch from being saved.
 6. Only the team reaches the book. A script's key can only submit quotes, and my saved filters and keys are mine.
 
 ## Other rules
 - The lower bound is lowered by its own rounding error, about 2e-15 of the upper bound, so that a fair
   price isn't rejected for its last digit.
 - A negative price is saved and rejected as below its bound. A strike or a spot that isn't above 0 is
-  malformed: it gets 400, and nothing in its batch is saved.
+  malformed: it gets 400, which names the field, and nothing in its batch is saved. So is a date in the
+  year 0, or a NUL in an underlying.
 - Saving the same terms twice makes two quotes. A fix replaces a quote, and no history is kept.
 - A quote is solved as of `quoted_on`, and stays as it is when its expiry passes.
 - An underlying has 1 to 64 characters, and a search matches it exactly, including its case.

@@ -67,20 +67,50 @@ send the same `Idempotency-Key` header, within a day.
 
 ## What's proved, and what's tested
 
-These are proved of the solver for every quote, in terms of the prices and bounds that the service computes:
+These are proved of every quote's solution, in terms of the prices and bounds that the service computes:
 - An unexpired quote that's in range is rejected exactly when its price is beyond a bound. The reason
   names that bound, and the search is never started.
+- A quote is `expired` exactly when `expiry` isn't after `quoted_on`, and `out_of_range` exactly when it
+  hasn't expired and isn't in range. Those two have no bounds.
+- Any other quote's `lower_bound` and `upper_bound` are the ones that its price was judged by. They're
+  finite, and 0 ≤ `lower_bound` ≤ `upper_bound`.
 - At every step, the price error is at most 0 at the bracket's low end, and at least 0 at its high end.
 - A volatility is finite, isn't negative, and reprices its quote within the tolerance. The search checks
   the tolerance on every call, and the proof is that no volatility gets past that check.
 - A quote is unconverged only after 100 iterations. An unsolved quote has a reason and no volatility.
+- Solving always ends and never panics, so it can't lose a batch. That holds even if the formula gives a
+  price that isn't a number: the bracket stays as it is, and at worst that quote ends as unconverged.
 
-The database also refuses a row that's unsolved and has a volatility.
+These are proved of the book:
+- Every quote that the service hands to the database, new or fixed, has the solution of its own terms, so
+  all of the above is true of it. A batch is one insert, with the terms that were given, in their order.
+- Only `add_all`, `revise` and `remove` in src/book.stet write to the book. A write anywhere else, or a
+  second one in `add_all` or `revise`, doesn't pass `stet prove`.
+
+The proofs stop at the database library. They trust it and Postgres to store what they're handed, and to
+keep transactions apart. They don't read SQL, so that `remove` only deletes is tested. Nor do they cover a
+migration or another program.
+
+These are checked by the database at each write, whoever makes it:
+- Only a solved row has a volatility, only an unsolved one has a reason, and a rejected one has no iterations.
+- A row's bounds are in order, and its reason is the one that its dates, price and bounds call for.
+
+The database doesn't reprice. So **fix quotes through the service**: an `update` by hand that changes a
+quote's terms and passes those checks keeps its old volatility.
 
 These are only tested:
 - That the computed prices and bounds are Black-Scholes-Merton's, against 80-digit references and two
   separate pricers. They're double-precision floats, so for a minute price, such as 1e-200, the formula's
   own rounding can be larger than the tolerance.
+- That "in range" means 1e-100 to 1e100.
+- That the formula always gives a number for a quote that's in range. The prover can't follow `ln` or `erfc`.
 - That realistic quotes converge, most in under 10 iterations.
-- That each solution is saved with its own terms, even when fixes race, and that a retried batch is saved once.
-- Sign-in, keys, who may reach what, searches and exports.
+- That every well-formed quote is accepted, and reads back as it was saved. After generated adds, fixes,
+  deletes and restarts, each row has the terms that were asked for, and reprices by a separate pricer.
+- That fixes which race all count, and that a batch is saved whole or not at all, and once if it's retried.
+- That an export shows one moment while quotes are fixed, deleted and added, and that one which is cut off
+  ends as a broken download.
+- That a search can filter and sort by each of a quote's 16 fields.
+- Sign-in, keys and who may reach what, and that no password or token is logged or stored as it was sent.
+- That no reply depends on another analyst's keys or filters, except that a new filter's id counts
+  the team's filters.
