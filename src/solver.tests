@@ -88,6 +88,22 @@ test "a search that reaches its limit gives no volatility" {
 // At the money, the formula subtracts two numbers near 50, so it can't tell this price from 0.
 expect solve(option(:call, 100.0, 100.0, 365, price: 1e-20)) == :unconverged(100)
 
+test "a price that is all intrinsic value is solved with 0, even if it's a cent on a large spot" {
+  expect solve(option(:call, 100_000.01, 100_000.0, 365, price: 0.01)) == :solved(0.0, 0)
+}
+
+test "a remote strike's volatility reprices its minute price" {
+  // By mpmath, these are the least and the most that are within the tolerance.
+  terms = option(:put, 11_600.14, 10_365.2, 1, 0.0845, 0.0164, price: 1.6712802031920226e-274)
+  expect solve(terms) is :solved(volatility, _)
+    and 0.06088302277400982 <= volatility <= 0.06088302277410686
+}
+
+test "a price that only the formula's rounding matches gets no volatility" {
+  // This is three steps between floats near 50, as a script's own subtraction can leave behind.
+  expect solve(option(:call, 100.0, 100.0, 333, price: 2.1316282072803006e-14)) == :unconverged(100)
+}
+
 test "a search whose prices aren't numbers ends as unconverged" {
   curve = Curve.of(option(:call, 100.0, 100.0, -1))  // `solve` would reject this as expired.
   expect curve.price_at(0.2).is_nan()
