@@ -1,26 +1,12 @@
 #!/usr/bin/env python3
 """Has several scripts send the largest batches to the built service at once, and then checks every
 exported quote against a pricer that shares no code with it."""
-import csv, datetime, io, json, math, os, random, subprocess, time, urllib.error, urllib.request
+import csv, datetime, io, json, math, random
 from concurrent.futures import ThreadPoolExecutor
+from desk import PASSWORD, call, running_service
 
 BATCHES, BATCH_SIZE = 20, 1000
-PASSWORD = "the admin marks the book"
 TODAY = datetime.date(2027, 3, 1)
-opener = urllib.request.build_opener(urllib.request.ProxyHandler({}))
-
-
-def call(path, token=None, body=None, retry_key=None):
-    request = urllib.request.Request(os.environ["URL"] + path)
-    if token:
-        request.add_header("authorization", f"Bearer {token}")
-    if retry_key:
-        request.add_header("idempotency-key", retry_key)
-    if body is not None:
-        request.add_header("content-type", "application/json")
-        request.data = json.dumps(body, ensure_ascii=False).encode()
-    with opener.open(request, timeout=60) as reply:
-        return reply.read().decode("utf-8-sig")
 
 
 def normal(x):
@@ -108,23 +94,7 @@ def check_slowest_batch(key):
     assert outcomes == [("unconverged", None, 100)] * BATCH_SIZE
 
 
-def wait_until_ready():
-    for _ in range(300):
-        try:
-            return call("/healthz")
-        except urllib.error.URLError:
-            time.sleep(0.1)
-    raise SystemExit("the service didn't start")
-
-
-settings = dict(os.environ, ADMIN_NAME="admin", ADMIN_PASSWORD=PASSWORD)
-server = subprocess.Popen([os.environ["PROGRAM"]], env=settings)
-try:
-    wait_until_ready()
-    token = json.loads(call("/login", body={"name": "admin", "password": PASSWORD}))["token"]
+with running_service() as token:
     key = json.loads(call("/keys", token, {"label": "pricer", "password": PASSWORD}))["key"]
     check_book(token, key)
     check_slowest_batch(key)
-finally:
-    server.terminate()
-    server.wait()
