@@ -1,0 +1,136 @@
+#!/usr/bin/env python3
+"""Sends the built service quotes of each kind that's hard for floats, and reprices every volatility
+that it stores to 100 digits. The claims can't do that, since they share the service's formula."""
+import datetime, decimal, json, math, random
+from decimal import Decimal
+from desk import call, running_service
+
+decimal.setcontext(decimal.Context(prec=100, Emin=decimal.MIN_EMIN, Emax=decimal.MAX_EMAX))
+TOLERANCE = Decimal("1e-9")
+TODAY = datetime.date(2027, 3, 1)
+PI = Decimal(
+    "3.14159265358979323846264338327950288419716939937510"
+    "58209749445923078164062862089986280348253421170679"
+)
+ROOT_TAU = (2 * PI).sqrt()
+rng = random.Random(1)
+
+
+def normal(x):
+    density = (-x * x / 2).exp() / ROOT_TAU
+    if abs(x) < 10:
+        total, term, n = 0, x, 1
+        while total + term != total:
+            total, term, n = total + term, term * x * x / (n + 2), n + 2
+        return Decimal("0.5") + density * total
+    fraction = abs(x)
+    for n in range(200, 0, -1):
+        fraction = abs(x) + n / fraction
+    return density / fraction if x < 0 else 1 - density / fraction
+
+
+def years(quote):
+    return Decimal((datetime.date.fromisoformat(quote["expiry"]) - TODAY).days) / 365
+
+
+def exact_price(quote, volatility):
+    spot = Decimal(quote["spot"]) * (-Decimal(quote["dividend_yield"]) * years(quote)).exp()
+    strike = Decimal(quote["strike"]) * (-Decimal(quote["rate"]) * years(quote)).exp()
+    sign = 1 if quote["kind"] == "call" else -1
+    if volatility == 0:
+        return max(sign * (spot - strike), 0)
+    deviation = Decimal(volatility) * years(quote).sqrt()
+    d1 = (spot / strike).ln() / deviation + deviation / 2
+    return sign * (spot * normal(sign * d1) - strike * normal(sign * (d1 - deviation)))
+
+
+def between_powers(low, high):
+    return 10 ** rng.uniform(low, high)
+
+
+def option(**changes):
+    spot = between_powers(-1, 5)
+    rate = rng.choice([0, rng.uniform(-0.01, 0.1)])
+    return {
+        "underlying": "ACME",
+        "kind": rng.choice(["call", "put"]),
+        "strike": spot * math.exp(rng.gauss(0, 0.3)),
+        "expiry": str(TODAY + datetime.timedelta(int(between_powers(0, 3.6)))),
+        "quoted_on": str(TODAY),
+        "spot": spot,
+        "rate": rate,
+        "dividend_yield": rng.choice([0, rate, rng.uniform(0, 0.05)]),
+    } | changes
+
+
+def fairly_priced(quote, volatility):
+    return quote | {"price": float(exact_price(quote, volatility))}
+
+
+def growth(quote):
+    return (quote["rate"] - quote["dividend_yield"]) * float(years(quote))
+
+
+def struck_near_the_forward(distance):
+    quote = option()
+    return quote | {"strike": quote["spot"] * math.exp(growth(quote) + rng.gauss(0, distance))}
+
+
+def everyday():
+    return fairly_priced(option(), between_powers(-1.3, 0.5))
+
+
+def barely_moving():
+    volatility = between_powers(-16, -2)
+    return fairly_priced(struck_near_the_forward(rng.choice([0, 1, 10]) * volatility), volatility)
+
+
+def cents_in_the_money():
+    strike, gain = round(between_powers(2, 7)), rng.randint(1, 20) / 100
+    return option(kind="call", strike=strike, spot=strike + gain, rate=0, dividend_yield=0, price=gain)
+
+
+def left_by_a_subtraction():
+    quote = struck_near_the_forward(0)
+    return quote | {"price": int(between_powers(0, 10) - 1) * math.ulp(quote["spot"] / 2)}
+
+
+def minute():
+    quote = struck_near_the_forward(between_powers(-5, 0))
+    forward = quote["spot"] * math.exp(growth(quote))
+    quote["kind"] = "call" if quote["strike"] > forward else "put"
+    return quote | {"price": between_powers(*rng.choice([(-300, -10), (-324, -300)]))}
+
+
+def vast():
+    """The spot is up to 1e308, and its yield brings it back to anywhere in range."""
+    quote = option(spot=between_powers(0, 308), strike=between_powers(-99, 99))
+    carry = math.log(quote["spot"]) - math.log(between_powers(-99, 99))
+    quote["dividend_yield"] = carry / float(years(quote))
+    return fairly_priced(quote, between_powers(0, 1.7) / math.sqrt(years(quote)))
+
+
+def misses(quote):
+    price = Decimal(quote["price"])
+    return abs(exact_price(quote, quote["volatility"]) - price) > TOLERANCE * price
+
+
+with running_service() as token:
+    wrong = {}
+    for draw in [everyday, barely_moving, cents_in_the_money, left_by_a_subtraction, minute, vast]:
+        batch = {"quotes": [draw() for _ in range(1000)]}
+        quotes = json.loads(call("/quotes/bulk", token, batch))["quotes"]
+        solved = [quote for quote in quotes if quote["status"] == "solved"]
+        missed = list(filter(misses, solved))
+        print(f"{draw.__name__}: {len(solved)} solved, of which {len(missed)} miss their price")
+        if missed:
+            wrong[draw.__name__] = missed[0]
+
+        # Giving up isn't a way to pass.
+        assert len(solved) >= 100, draw.__name__
+        for quote in quotes:
+            if quote["status"] == "unconverged":
+                least = 0 if draw is everyday else 1e-5 * quote["upper_bound"]
+                assert quote["price"] < max(least, 1e-300 * quote["spot"]), quote
+
+    assert not wrong, wrong
