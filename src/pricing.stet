@@ -1,5 +1,5 @@
 // The Black-Scholes-Merton price of a European option, as a function of its volatility.
-import math { tau }
+import math { pi, tau }
 import extra/dual { Elementary }
 import ./terms { Terms }
 
@@ -65,9 +65,21 @@ pub fn Curve.price_at(self, volatility: F64) -> F64 {
 // What the option is worth above its lower bound. By put-call parity that's the price of whichever
 // of the call and the put is out of the money, so no intrinsic value drowns its digits.
 pub fn Curve.time_value<T: Elementary>(self, volatility: T) -> T {
-  deviation = volatility * @years.sqrt()
-  d1 = deviation * 0.5 - @log_distance() / deviation
-  normal_cdf(d1) * @smaller - normal_cdf(d1 - deviation) * @larger
+  (received, paid) = @expected_legs(volatility)
+  received - paid
+}
+
+// The formula's two terms, N(d1) * smaller and N(d2) * larger, where N(d) is erfc(-d / √2) / 2.
+fn Curve.expected_legs<T: Elementary>(self, volatility: T) -> (T, T) {
+  width = volatility * (@years / 2.0).sqrt()
+  near = @log_distance() / (width * 2.0) - width * 0.5
+  far = near + width
+
+  // Far from the money the terms all but cancel, and what's left hangs on the last digits of
+  // `width`. So the ones that `far` lost are put back, along erfc's slope.
+  lost = width - (far - near)
+  far_tail = far.erfc() - lost * (-far * far).exp() * (2.0 / pi.sqrt())
+  (near.erfc() * (0.5 * @smaller), far_tail * (0.5 * @larger))
 }
 
 // A volatility to start a search from. Both estimates are too low, and that's the side from which
@@ -81,5 +93,3 @@ pub fn Curve.first_guess(self, price: F64) -> F64 {
 
 // How far the strike is from the forward price.
 fn Curve.log_distance(self) -> F64 { (@larger / @smaller).ln() }
-
-fn normal_cdf<T: Elementary>(x: T) -> T { (-x / (2.0).sqrt()).erfc() * 0.5 }

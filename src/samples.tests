@@ -1,4 +1,5 @@
 // Options for the tests of the pricing and the solver, and a plain version of the formula.
+import math { tau }
 import time { Date }
 import ./terms { Kind, Terms }
 
@@ -88,6 +89,13 @@ pub fn Market.textbook_price(self, volatility: F64) -> F64 {
   (r, q) = (F64(@rate_points) / 1e4, F64(@yield_points) / 1e4)
   d1 = ((s / k).ln() + (r - q + volatility * volatility / 2.0) * t) / (volatility * t.sqrt())
   d2 = d1 - volatility * t.sqrt()
+
+  // Far out of the money the two terms cancel, so there the factor that they share is taken out.
+  if (if @kind is :call { d1 < -10.0 } else { d2 > 10.0 }) {
+    shared = s * (-q * t).exp() * (-d1 * d1 / 2.0).exp() / tau.sqrt()
+    return shared * (mills_ratio(d1.abs()) - mills_ratio(d2.abs())).abs()
+  }
+
   match @kind {
     :call => s * (-q * t).exp() * normal(d1) - k * (-r * t).exp() * normal(d2)
     :put => k * (-r * t).exp() * normal(-d2) - s * (-q * t).exp() * normal(-d1)
@@ -95,3 +103,10 @@ pub fn Market.textbook_price(self, volatility: F64) -> F64 {
 }
 
 fn normal(x: F64) -> F64 { (-x / (2.0).sqrt()).erfc() / 2.0 }
+
+// The normal distribution's tail beyond x over its density at x, by Laplace's continued fraction.
+fn mills_ratio(x: F64) -> F64 {
+  var fraction = x
+  for n in reverse 1..30 { fraction = x + F64(n) / fraction }
+  1.0 / fraction
+}

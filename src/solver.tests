@@ -15,6 +15,21 @@ test "a market's price is solved, and reprices by the textbook's formula" (marke
     and market.textbook_price(max(volatility, 1e-15)).is_near(price, 1.1e-9 * price)
 }
 
+test "a market's minute price reprices by the textbook's formula too" {
+  market = Market {
+    kind: :call,
+    strike_percent: 128,
+    days: 2,
+    rate_points: 1,
+    yield_points: 1,
+    volatility_percent: 10,
+  }
+
+  price = 9.452836403608112e-246  // by mpmath
+  expect solve(market.quoted_at(price)) is :solved(volatility, _)
+    and market.textbook_price(volatility).is_near(price, 1.1e-9 * price)
+}
+
 // Bisection alone would take about 40.
 test "the sensitivity solves everyday quotes in a few steps" {
   for strike in 50..=200 by 5 {
