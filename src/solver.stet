@@ -14,9 +14,9 @@ pub type Outcome =
   | rejected(Rejection)
   | unconverged(iterations: Size)
 
-// The tolerance as the README states it.
+// The tolerance as the README states it, with the formula's own rounding counted against it.
 pub spec fn reprices(terms: Terms, volatility: F64) -> Bool {
-  (Curve.of(terms).price_at(volatility) - terms.price).abs() <= 1e-9 * terms.price
+  Curve.of(terms).worst_error(volatility, terms.price) <= 1e-9 * terms.price
 }
 
 pub spec fn has_expired(terms: Terms) -> Bool {
@@ -104,7 +104,7 @@ fn search(curve: Curve, price: F64, limit: Size) -> Outcome {
 }
 
 fn is_close(curve: Curve, price: F64, volatility: F64) -> Bool {
-  (curve.price_at(volatility) - price).abs() <= tolerance * price
+  curve.worst_error(volatility, price) <= tolerance * price
 }
 
 // Returns the proposal if it's inside the bracket, and otherwise bisects. A proposal may be
@@ -139,5 +139,5 @@ fn Bracket.narrow(edit self, volatility: F64) {
 fn newton_step(curve: Curve, price: F64, volatility: F64) -> F64 {
   [variable] = Dual.variables([volatility])
   model = curve.time_value(variable).ln()
-  volatility - (model.v - (price - curve.lower_bound).ln()) / model.d[0]
+  volatility - (model.v - (price - curve.intrinsic).ln()) / model.d[0]
 }

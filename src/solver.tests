@@ -49,9 +49,24 @@ test "a price is rejected just beyond a bound, and solved on it" (market: Market
   (lower, upper) = (curve.lower_bound, curve.upper_bound)
   expect solve(market.quoted_at(lower.nextafter(-1.0)))
     == :rejected(:below_discounted_intrinsic_value)
-  expect solve(market.quoted_at(lower)) == :solved(0.0, 0)
+  on_lower = solve(market.quoted_at(lower))
+  is_minute = 0.0 < lower < 2e-5 * upper
+  expect on_lower == :solved(0.0, 0) or (is_minute and on_lower == :unconverged(100))
   expect solve(market.quoted_at(upper)) is :solved(_, _)
   expect solve(market.quoted_at(upper.nextafter(1e300))) == :rejected(:above_upper_bound)
+}
+
+test "a price on a minute lower bound isn't rejected, but no volatility reprices it" {
+  terms = option(:call, 100.0, 100.0, 1, 0.0001)
+  intrinsic = 2.7397256520923595e-5  // by mpmath
+  price = Curve.of(terms).lower_bound
+  expect intrinsic - price > 1e-9 * price
+  expect solve(Terms { ..copy terms, price }) == :unconverged(100)
+}
+
+test "a price of 0 is solved with 0, at the money and out of it" {
+  terms = option(:call, 100.0, each(100.0, 101.0), 30, 0.05, 0.05)
+  expect solve(terms) == :solved(0.0, 0)
 }
 
 test "the intrinsic value is discounted" {

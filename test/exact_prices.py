@@ -92,7 +92,7 @@ def cents_in_the_money():
 
 def left_by_a_subtraction():
     quote = struck_near_the_forward(0)
-    return quote | {"price": int(between_powers(0, 10) - 1) * math.ulp(quote["spot"] / 2)}
+    return quote | {"price": int(between_powers(0, 14) - 1) * math.ulp(quote["spot"] / 2)}
 
 
 def minute():
