@@ -53,9 +53,9 @@ fn fill_large_book(analyst: TestClient) {
 }
 
 // Asks for an export and reads none of it, so that the server is held up partway through.
-fn begin_export(analyst: TestClient, path: Str) {
+fn begin_export(analyst: TestClient, path: Str, connection: Str = "slow reader") {
   headers = analyst.headers.map(((name, value)) => "{name}: {value}\r\n").join("")
-  _ = write("slow reader", "GET {path} HTTP/1.1\r\nhost: 127.0.0.1\r\n{headers}\r\n", 0s)
+  _ = write(connection, "GET {path} HTTP/1.1\r\nhost: 127.0.0.1\r\n{headers}\r\n", 0s)
   wait(2s)
 }
 
@@ -102,5 +102,17 @@ test "a stalled export is cut off, and can't be taken for a whole one" {
     begin_export(ann, "/quotes.csv")
     wait(90s)
     expect finish_export().end is :truncated
+  })
+}
+
+test "one analyst's slow downloads don't hold up another's export" {
+  set_time_limit(2m)
+  with_server(() => {
+    (ann, bo) = (new_analyst("ann"), new_analyst("bo"))
+    fill_large_book(ann)
+    for i in 0..4 { begin_export(ann, "/quotes.csv", "slow reader {i}") }
+    began = Clock.monotonic()
+    expect cells(bo.get("/quotes.csv?filter=id%3D1")).size == 2
+    expect Clock.monotonic() - began < 1s
   })
 }
