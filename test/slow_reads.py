@@ -1,0 +1,71 @@
+#!/usr/bin/env python3
+"""Has one analyst ask for many slow reads at once, by each route that searches the book, and checks
+that the rest of the team is still served. A lock on the book makes the reads slow. This is a script
+so that the requests land on all of the service's cores."""
+import contextlib, json, os, subprocess, time
+from concurrent.futures import ThreadPoolExecutor
+from desk import PASSWORD, call, running_service
+
+PSQL = ["psql", "-XqAt", "-v", "ON_ERROR_STOP=1", os.environ["DATABASE_URL"]]
+AT_ONCE = 40
+
+
+@contextlib.contextmanager
+def locked_book():
+    with subprocess.Popen(PSQL, stdin=subprocess.PIPE, stdout=subprocess.PIPE, text=True) as psql:
+        print("begin; lock table quote; select 'locked';", file=psql.stdin, flush=True)
+        assert psql.stdout.readline() == "locked\n"
+        yield
+
+
+def reads_begun():
+    query = """select count(*) from pg_locks where not granted and relation = 'quote'::regclass
+        and database = (select oid from pg_database where datname = current_database())"""
+    return int(subprocess.check_output(PSQL + ["-c", query]))
+
+
+def becomes_true(condition):
+    deadline = time.monotonic() + 10
+    while not condition():
+        if time.monotonic() > deadline:
+            return False
+        time.sleep(0.05)
+    return True
+
+
+def new_analyst(admin, name):
+    """Returns their token, and the id of a filter of theirs."""
+    call("/analysts", admin, {"name": name, "password": PASSWORD})
+    token = json.loads(call("/login", body={"name": name, "password": PASSWORD}))["token"]
+    return token, json.loads(call("/filters", token, {"name": "All"}))["id"]
+
+
+def read(route, analyst):
+    token, filter_id = analyst
+    return call(route.replace(":id", str(filter_id)), token)
+
+
+def serves_others(route, ann, bo):
+    expected = read(route, ann)
+    with ThreadPoolExecutor(AT_ONCE + 2) as pool:
+        with locked_book():
+            reads = [pool.submit(read, route, ann) for _ in range(AT_ONCE)]
+            assert becomes_true(reads_begun)
+            time.sleep(1)
+            anns = reads_begun()
+            reads.append(pool.submit(read, route, bo))
+            write = pool.submit(call, "/filters", bo[0], {"name": route})
+            is_served = becomes_true(lambda: write.done() and reads_begun() > anns)
+
+        # Nobody is refused for having asked for too much.
+        write.result()
+        assert all(each.result() == expected for each in reads), route
+
+    print(f"{route}: Ann had {anns} connections, and Bo {'was served' if is_served else 'waited'}")
+    return is_served
+
+
+with running_service() as admin:
+    ann, bo = new_analyst(admin, "ann"), new_analyst(admin, "bo")
+    routes = ["/quotes", "/quotes.csv", "/filters/:id/quotes", "/filters/:id/quotes.csv"]
+    assert all([serves_others(route, ann, bo) for route in routes])
