@@ -6,9 +6,9 @@ import server/sheets
 import server/verbs { Verbs }
 import ./book { Quote }
 import ./search { Search }
+import ./turns
 
 // An export holds a database connection until its client has read it all, so it has a time limit.
-// The library gives such reads at most a quarter of the connections.
 pub const limits = http.Options { time_limit: 10m, priority: :low }
 
 pub fn add_routes(edit router: http.Router<Text>) {
@@ -19,7 +19,7 @@ pub fn add_routes(edit router: http.Router<Text>) {
 pub fn send(caller: SignedIn<Text>, edit out: http.Stream, search: Search) {
   matches = search.query(caller).select<Quote>()
   head = http.bytes(200, sheets.content_type, []).as_attachment("quotes.csv")
-  out.send_with(head, to => {
+  turns.take_turn(caller.id, :export, () => out.send_with(head, to => {
     var sheet = csv.Writer.for_people(',')
     sheet.write_header<Quote>()
     to.add("\u{feff}{sheet.take_text()}")  // Excel needs this mark to read UTF-8.
@@ -30,5 +30,5 @@ pub fn send(caller: SignedIn<Text>, edit out: http.Stream, search: Search) {
 
       to.add(sheet.take_text())
     })
-  })
+  }))
 }

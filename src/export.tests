@@ -116,3 +116,21 @@ test "one analyst's slow downloads don't hold up another's export" {
     expect Clock.monotonic() - began < 1s
   })
 }
+
+test "an analyst's next export begins when their last one ends" {
+  set_time_limit(2m)
+  with_server(() => {
+    ann = new_analyst("ann")
+    fill_large_book(ann)
+    begin_export(ann, "/quotes.csv")
+    (first, second) = tasks.all(
+      () => {
+        wait(10s)
+        finish_export()
+      },
+      () => ann.get("/quotes.csv"),
+    )
+
+    expect cells(first).size == 3001 and second.body == first.body
+  })
+}

@@ -3,7 +3,8 @@
 //
 // A quote's terms (terms.stet) give a price curve (pricing.stet), which solver.stet searches.
 // book.stet saves the result, access.stet says who reaches which rows, and database.stet has the
-// tables. The other modules are routes. NOTES.md lists the rules that must always hold.
+// tables. turns.stet shares the database out among analysts, and the other modules are routes.
+// NOTES.md lists the rules that must always hold.
 
 import cores
 import settings
@@ -11,10 +12,12 @@ import system
 import server/account
 import server/config
 import server/db { Db, Tx }
+import server/db_query
 import server/http
 import server/members
 import server/session
 import server/session_sql
+import server/slots
 import ./access
 import ./accounts
 import ./book
@@ -36,6 +39,10 @@ claim never uses Db.write except [
   saved_filters.add_filter,
   saved_filters.delete_filter,
 ]
+
+// These two wait for the caller's turn. Have a new route that searches the book call them.
+claim never uses db_query.Query.page except [search.Search.page]
+claim never uses db.each_batch except [export.send]
 
 fn add_routes(edit router: http.Router<Text>) {
   accounts.add_routes(edit router)
@@ -70,9 +77,11 @@ fn main() {
 
   // Up to four cores serve requests. They share what's created above, and the database's
   // connections. Each has its own copy of anything that's created inside this call.
-  cores.each(config.core_count(port), _ => {
-    with Db = opened, session.Sessions = session_sql.in_db() {
-      http.serve(host, port, http_config, access.sign_in, http.json_errors, add_routes)
-    }
-  })
+  with slots.Slots = slots.SlotTable.new() {
+    cores.each(config.core_count(port), _ => {
+      with Db = opened, session.Sessions = session_sql.in_db() {
+        http.serve(host, port, http_config, access.sign_in, http.json_errors, add_routes)
+      }
+    })
+  }
 }

@@ -54,7 +54,7 @@ fn saved_search(caller: SignedIn<Text>, id: Id<SavedFilters>) -> Search {
 }
 
 fn run_filter(caller: SignedIn<Text>, id: Id<SavedFilters>, paging: Paging) -> Page<Quote> {
-  saved_search(caller, id).query(caller).page<Quote>(paging.page())
+  saved_search(caller, id).page(caller, paging)
 }
 
 fn export_filter(caller: SignedIn<Text>, edit out: http.Stream, id: Id<SavedFilters>) {

@@ -11,6 +11,7 @@ import server/verbs { Verbs }
 import ./access
 import ./book { Quote, Status }
 import ./terms { Symbol }
+import ./turns
 
 pub fn add_routes(edit router: http.Router<Text>) { router.read("GET /quotes", list_quotes) }
 
@@ -29,7 +30,12 @@ pub data Search is Json, Row, http.Query {
 pub type Paging = owned.Wanted<1000>
 
 fn list_quotes(caller: SignedIn<Text>, search: Search, paging: Paging) -> Page<Quote> {
-  search.query(caller).page<Quote>(paging.page())
+  search.page(caller, paging)
+}
+
+pub fn Search.page(self, caller: SignedIn<Text>, paging: Paging) -> Page<Quote> {
+  query = @query(caller)
+  turns.take_turn(caller.id, :search, () => query.page<Quote>(paging.page()))
 }
 
 // Fails with 400 if the filter or the sort order can't be read, or doesn't fit the book's fields.
