@@ -84,8 +84,8 @@ These are proved of every quote's solution, in terms of the prices and bounds th
 These are proved of the book:
 - Every quote that the service hands to the database, new or fixed, has the solution of its own terms, so
   all of the above is true of it. A batch is one insert, with the terms that were given, in their order.
-- Only `add_all`, `revise` and `remove` in src/book.stet write to the book. A write anywhere else, or a
-  second one in `add_all` or `revise`, doesn't pass `stet prove`.
+- Only `add_all`, `revise` and `remove` in src/book.stet are given the book to write to. That rests on
+  src/access.stet giving everything else a read-only view. `add_all` inserts once, and `revise` saves once.
 
 The proofs stop at the database library. They trust it and Postgres to store what they're handed, and to
 keep transactions apart. They don't read SQL, so that `remove` only deletes is tested. Nor do they cover a

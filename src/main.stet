@@ -18,6 +18,7 @@ import server/members
 import server/session
 import server/session_sql
 import server/slots
+import server/tables
 import ./access
 import ./accounts
 import ./book
@@ -31,6 +32,7 @@ import ./search
 // Only three functions change the book, and the two that save a quote prove that its solution is
 // up to date. Have a new route call those, or give its write the same claims before you list it.
 claim never uses access.writable_book except [book.add_all, book.revise, book.remove]
+claim never uses tables.Shared.rows except [access.book, access.writable_book]
 
 claim never uses Db.write except [
   book.add_all,
