@@ -1,15 +1,24 @@
 # Notes
 
 ## Open questions
+- **How is an admin who leaves shut out?** Today they can't be. Starting with a new `ADMIN_NAME` adds a second
+  admin, but neither can disable the other. A setting for the new admin's rank would allow it.
+- **Should a search refuse a parameter that it doesn't know?** Today `?kind=put` or a misspelled `?underlier=X`
+  is ignored, so the whole book comes back. Refusing would also break a client that adds its own parameters.
+- **Is an export for spreadsheets, or for programs?** I took it to be for spreadsheets, so an underlying that
+  one would alter or run, such as `0700`, `TRUE` or `=X`, is written with a `'` in front. A program has to strip that.
+- **Will anyone change quotes in the database by hand?** I took it that nobody will. Such an `update` can leave
+  the old volatility beside a new price. A trigger could refuse it, and a role without `update` would prevent it.
 - **Which model?** The spec names none. Quotes are European options under Black-Scholes-Merton, so
   each also needs its kind, the spot price and the day it was quoted. American options are not handled.
 - **What are the tolerance and the iteration limit?** The spec states neither. The tolerance is one
   billionth of the quoted price, so that a cheap option is solved as closely as a dear one. The limit is 100.
+  Floats can't always vouch for so little (see below). A floor, such as 1e-12 of the spot, would solve those too.
 - **What about a price exactly on a bound?** The spec rejects only prices beyond one, so it is solved.
-  On the lower bound the volatility is 0. On the upper bound no finite volatility is exact, so the
+  On the lower bound the volatility is 0, unless that bound is minute (see below). On the upper bound no finite volatility is exact, so the
   one stored is just large enough to reprice within the tolerance, and means little.
 - **Should a price with no time value be marked at 0?** Deep in the money, a price within the tolerance
-  of its lower bound says nothing about volatility. It is solved with 0, which `volatility = 0` finds.
+  of its intrinsic value says nothing about volatility. It is solved with 0, which `volatility = 0` finds.
 - **What about an option that expires on the day it was quoted?** Time is counted in whole days, so it
   has none left, and is rejected as `expired`.
 - **Who may join, and who sees what?** The team has one book, and any analyst may read, fix or delete
@@ -22,23 +31,30 @@
    iteration, and I'm told which bound it broke. No other price is rejected for a bound, and the bounds
    that I'm shown are the ones that it was judged by.
 2. The search never loses the root: at every step the price error changes sign across the bracket.
-3. A volatility in the book reprices its quote, as that quote now stands, within the tolerance.
+3. A volatility in the book reprices its quote, as that quote now stands, within the tolerance, by the exact
+   formula and not just by the service's floats.
 4. A quote that doesn't converge is marked unconverged only after the iteration limit, and has no volatility.
 5. A batch is saved whole or not at all, and retrying it under its idempotency key doesn't save it twice.
    No well-formed quote keeps the rest of its batch from being saved.
 6. Only the team reaches the book. A script's key can only submit quotes, and my saved filters and keys are mine.
+7. One analyst's searches and exports, however many or slow, don't keep the rest of the team waiting for a connection.
 
 ## Other rules
 - The lower bound is lowered by its own rounding error, about 2e-15 of the upper bound, so that a fair
   price isn't rejected for its last digit.
+- A quote is unconverged if rounding alone could exceed the tolerance. That can be so at or just in the money for a
+  price under about 4e-6 of the spot, and anywhere for one under about 1e-313 of it.
 - A negative price is saved and rejected as below its bound. A strike or a spot that isn't above 0 is
   malformed: it gets 400, which names the field, and nothing in its batch is saved. So is a date in the
   year 0, or a NUL in an underlying.
 - Saving the same terms twice makes two quotes. A fix replaces a quote, and no history is kept.
 - A quote is solved as of `quoted_on`, and stays as it is when its expiry passes.
-- An underlying has 1 to 64 characters, and a search matches it exactly, including its case.
+- An underlying has 1 to 64 characters, and a search matches it exactly, including its case. Only ASCII spaces
+  are refused at its ends, so one that's pasted with a no-break space is a different underlying.
 - A search with no `sort` is in order of id. A page has at most 1,000 quotes.
 - An export shows the book at one moment, and is cut off after 10 minutes, or if its client reads nothing for one.
+- An analyst runs one export and four searches at a time. More wait their turn, and get 429 after 5 minutes for
+  an export, or 25 seconds for a search. Four analysts' slow downloads can still keep a fifth's export waiting.
 - An analyst can't have two filters with one name. To change a filter, delete it and save it again.
 - A session lasts 30 days. A new password, or being disabled, ends an analyst's sessions and keys.
-- There is no password reset. An admin disables that account and adds another.
+- There is no password reset. An admin disables that analyst's account and adds another.

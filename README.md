@@ -39,7 +39,7 @@ quote is saved, and comes back with its `id`, `status`, `volatility`, `reason`, 
 | `rejected` | `above_upper_bound` | The price is over `upper_bound`: the discounted spot for a call, or strike for a put |
 | `rejected` | `expired` | `expiry` isn't after `quoted_on` |
 | `rejected` | `out_of_range` | The discounted spot or strike is outside 1e-100 to 1e100 |
-| `unconverged` | `iteration_limit` | No iteration came within the tolerance |
+| `unconverged` | `iteration_limit` | No iteration was sure to be within the tolerance, as when the price is too small for floats to tell |
 
 ## Routes
 
@@ -63,7 +63,8 @@ quote is saved, and comes back with its `id`, `status`, `volatility`, `reason`, 
 A search has any of `underlying`, `expiry`, `status`, `filter` and `sort`. A `filter` is a condition on a
 quote's fields, such as `expiry < 2028-01-01 and (volatility > 0.5 or kind = "put")`. Lists of quotes,
 filters and keys take a `limit`, and the last page's `next` as `after`. To retry a submission safely,
-send the same `Idempotency-Key` header, within a day.
+send the same `Idempotency-Key` header, within a day. If one of its quotes has since been deleted, the
+retry gets 409 `already_done`, and saves nothing.
 
 ## What's proved, and what's tested
 
@@ -75,8 +76,10 @@ These are proved of every quote's solution, in terms of the prices and bounds th
 - Any other quote's `lower_bound` and `upper_bound` are the ones that its price was judged by. They're
   finite, and 0 ≤ `lower_bound` ≤ `upper_bound`.
 - At every step, the price error is at most 0 at the bracket's low end, and at least 0 at its high end.
-- A volatility is finite, isn't negative, and reprices its quote within the tolerance. The search checks
-  the tolerance on every call, and the proof is that no volatility gets past that check.
+  The price at a volatility of 0 is taken to be `lower_bound`.
+- A volatility is finite, isn't negative, and reprices its quote within the tolerance, with an estimate of
+  the formula's own rounding counted against it. The search checks that on every call, and the proof is
+  that no volatility gets past that check.
 - A quote is unconverged only after 100 iterations. An unsolved quote has a reason and no volatility.
 - Solving always ends and never panics, so it can't lose a batch. That holds even if the formula gives a
   price that isn't a number: the bracket stays as it is, and at worst that quote ends as unconverged.
@@ -100,8 +103,9 @@ quote's terms and passes those checks keeps its old volatility.
 
 These are only tested:
 - That the computed prices and bounds are Black-Scholes-Merton's, against 80-digit references and two
-  separate pricers. They're double-precision floats, so for a minute price, such as 1e-200, the formula's
-  own rounding can be larger than the tolerance.
+  separate pricers.
+- That the estimate of rounding is large enough, so that a stored volatility reprices its quote by the
+  exact formula too. Quotes that are hard for floats are repriced to 100 digits.
 - That "in range" means 1e-100 to 1e100.
 - That the formula always gives a number for a quote that's in range. The prover can't follow `ln` or `erfc`.
 - That realistic quotes converge, most in under 10 iterations.
@@ -110,6 +114,7 @@ These are only tested:
 - That fixes which race all count, and that a batch is saved whole or not at all, and once if it's retried.
 - That an export shows one moment while quotes are fixed, deleted and added, and that one which is cut off
   ends as a broken download.
+- That the rest of the team is served while one analyst has many slow searches or exports.
 - That a search can filter and sort by each of a quote's 16 fields.
 - Sign-in, keys and who may reach what, and that no password or token is logged or stored as it was sent.
 - That no reply depends on another analyst's keys or filters, except that a new filter's id counts
