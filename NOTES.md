@@ -42,8 +42,8 @@
 ## Other rules
 - The lower bound is lowered by its own rounding error, about 2e-15 of the upper bound, so that a fair
   price isn't rejected for its last digit.
-- A quote is unconverged if rounding alone could exceed the tolerance. That can be so at or just in the money for a
-  price under about 4e-6 of the spot, and anywhere for one under about 1e-313 of it.
+- A quote is unconverged if rounding alone could exceed the tolerance. That can be so for a price under about
+  4e-6 of the spot, with a strike very near the forward, and for any price under about 1e-313 of it.
 - A negative price is saved and rejected as below its bound. A strike or a spot that isn't above 0 is
   malformed: it gets 400, which names the field, and nothing in its batch is saved. So is a date in the
   year 0, or a NUL in an underlying.
