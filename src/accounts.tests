@@ -1,7 +1,10 @@
 import server/scenarios {
-  anonymous, as_user, checkpoint, count_writes_containing, day, move_clock, wait,
+  TestClient, anonymous, as_user, checkpoint, count_writes_containing, day, move_clock, wait,
 }
-import ./desk { batch_of, call_at, credentials, signed_in, new_analyst, password_of, with_server }
+import ./desk {
+  batch_of, call_at, credentials, new_analyst, new_script, password_of, restart_with_admin,
+  signed_in, with_server,
+}
 
 with scenarios
 
@@ -50,6 +53,46 @@ test "a disabled analyst is shut out, and their quotes stay in the book" {
 
     expect admin.post("/analysts/{id}/enable", "").status() == 204
     expect signed_in("ann").get("/quotes/1").status() == 200
+  })
+}
+
+// Has `admin` disable or enable the member who joined at `place`, from 0, and returns the status.
+fn ask(admin: TestClient, action: Str, place: Int) -> Int {
+  id = admin.get("/analysts").text_at("items.{place}.id")
+  admin.post("/analysts/{id}/{action}", "").status()
+}
+
+fn is_shut_out(name: Str) -> Bool {
+  reply = anonymous().post("/login", credentials(name))
+  reply.status() == 403 and reply.text_at("code") == "shut_out"
+}
+
+fn submit(script: TestClient) -> Int { script.post("/quotes/bulk", batch_of([])).status() }
+
+test "a new admin shuts out the one who left, and a restart doesn't undo that" {
+  with_server(() => {
+    admin = signed_in("admin")
+    (script, _) = new_script(admin)
+    saved = admin.post("/quotes", call_at(10.4506))
+
+    restart_with_admin("second")
+    second = signed_in("second")
+    expect ask(admin, "disable", 1) == 403
+    expect ask(second, "disable", 0) == 204
+    expect admin.get("/quotes").status() == 401 and submit(script) == 401
+    expect is_shut_out("admin")
+    expect second.get("/quotes/1").body == saved.body
+    expect ask(second, "disable", 1) == 403
+
+    restart_with_admin("admin")
+    expect is_shut_out("admin")
+    expect ask(second, "enable", 0) == 204
+    expect ask(signed_in("admin"), "disable", 1) == 403
+    expect admin.get("/quotes").status() == 401 and submit(script) == 401
+
+    restart_with_admin("third")
+    third = signed_in("third")
+    expect ask(third, "disable", 0) == 204 and ask(third, "disable", 1) == 204
   })
 }
 

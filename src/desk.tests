@@ -1,7 +1,7 @@
 // Helpers for the tests that run the real server beside an empty database.
 import json
 import server/db { Schema }
-import server/scenarios { Reply, TestClient, anonymous, as_user }
+import server/scenarios { Reply, TestClient, anonymous, as_user, start }
 import server/test_db
 import ./database
 import ./main
@@ -9,6 +9,10 @@ import ./main
 pub fn with_server(scene: fn()) {
   settings = ["ADMIN_NAME=admin", "ADMIN_PASSWORD={password_of("admin")}"]
   test_db.run(main.main, database.Migrations.steps, settings: settings, scene)
+}
+
+pub fn restart_with_admin(name: Str) {
+  start(["ADMIN_NAME={name}", "ADMIN_PASSWORD={password_of(name)}"])
 }
 
 pub fn password_of(name: Str) -> Text { "{name} marks the book" }
