@@ -3,7 +3,7 @@ import server/scenarios {
 }
 import ./desk {
   batch_of, call_at, credentials, new_analyst, new_script, password_of, restart_with_admin,
-  signed_in, with_server,
+  signed_in, with_old_database, with_server,
 }
 
 with scenarios
@@ -94,6 +94,66 @@ test "a new admin shuts out the one who left, and a restart doesn't undo that" {
     third = signed_in("third")
     expect ask(third, "disable", 0) == 204 and ask(third, "disable", 1) == 204
   })
+}
+
+// "ann" is an analyst, "admin" and "elder" may be admins already, and the rest are new.
+type Name = ann | admin | elder | second | third | fourth
+type Starts = List<Name> where it.size <= 5
+
+// The admins of an old database are all in its first `generation`, and an analyst is in none.
+data Person { name: Text, generation: Int? }
+
+// Has `admin` disable and then enable the person at `place`, who has a session and a key.
+fn expect_shut_out_and_let_back(admin: TestClient, name: Str, place: Int) {
+  session = signed_in(name)
+  (script, _) = new_script(session)
+  expect ask(admin, "disable", place) == 204
+  expect is_shut_out(name) and session.get("/quotes").status() == 401 and submit(script) == 401
+
+  restart_with_admin(name)
+  expect is_shut_out(name)
+  expect ask(admin, "enable", place) == 204
+  expect signed_in(name).get("/quotes").status() == 200
+  expect session.get("/quotes").status() == 401 and submit(script) == 401
+}
+
+fn expect_seniority_after(starts: [Name], take first_admins: List<Text>) {
+  var people = first_admins.map(name => Person { name, generation: 0 })
+  _ = new_analyst("ann")
+  people.push(Person { name: "ann", generation: none })
+  for i, started in starts {
+    restart_with_admin(started.name)
+    if people.any(person => person.name == started.name) { continue }
+    people.push(Person { name: started.name, generation: i + 1 })
+  }
+
+  for actor in people {
+    client = signed_in(actor.name)
+    own = actor.generation else {
+      expect client.get("/analysts").status() == 403
+      continue
+    }
+
+    for place, other in people {
+      if other.generation is some(theirs) and theirs >= own {
+        expect ask(client, "disable", place) == 403 and ask(client, "enable", place) == 403
+      } else {
+        expect_shut_out_and_let_back(client, other.name, place)
+      }
+    }
+  }
+}
+
+test "after any starts, an admin can shut out just the analysts and the earlier admins" (
+  starts: Starts,
+  is_old_database: Bool,
+) {
+  set_time_limit(5m)
+  if is_old_database {
+    with_old_database([], () => expect_seniority_after(starts, ["admin", "elder"]))
+  } else {
+    with_server(() => expect_seniority_after(starts, ["admin"]))
+  }
 }
 
 test "a session ends after 30 days, even if it's in use" {
