@@ -1,8 +1,6 @@
 # Notes
 
 ## Open questions
-- **How is an admin who leaves shut out?** Today they can't be. Starting with a new `ADMIN_NAME` adds a second
-  admin, but neither can disable the other. A setting for the new admin's rank would allow it.
 - **Should a search refuse a parameter that it doesn't know?** Today `?kind=put` or a misspelled `?underlier=X`
   is ignored, so the whole book comes back. Refusing would also break a client that adds its own parameters.
 - **Is an export for spreadsheets, or for programs?** I took it to be for spreadsheets, so an underlying that
@@ -38,6 +36,8 @@
    No well-formed quote keeps the rest of its batch from being saved.
 6. Only the team reaches the book. A script's key can only submit quotes, and my saved filters and keys are mine.
 7. One analyst's searches and exports, however many or slow, don't keep the rest of the team waiting for a connection.
+8. Whoever runs the service can shut out anyone, an admin included, and a person who's shut out reaches nothing
+   by any password, session or key. No admin can shut out themselves or a later admin.
 
 ## Other rules
 - The lower bound is lowered by its own rounding error, about 2e-15 of the upper bound, so that a fair
@@ -57,4 +57,7 @@
   an export, or 25 seconds for a search. Four analysts' slow downloads can still keep a fifth's export waiting.
 - An analyst can't have two filters with one name. To change a filter, delete it and save it again.
 - A session lasts 30 days. A new password, or being disabled, ends an analyst's sessions and keys.
+- A search or an export that was asked for before its analyst was disabled may go on for up to 30 seconds.
+- An admin's `role` is above those of all earlier admins, and the numbers may skip. Admins who were added
+  before there were ranks all have role 1, and can't disable each other.
 - There is no password reset. An admin disables that analyst's account and adds another.

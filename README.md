@@ -25,6 +25,18 @@ TLS, and list its names in `HOSTS`.
     desk /filters --json '{"name": "Stale", "filter": "quoted_on < 2027-03-02", "sort": "-volatility"}'
     desk /filters/1/quotes
 
+## Handing over to a new admin
+
+1. Restart with a new `ADMIN_NAME` and `ADMIN_PASSWORD`. The name must be one that no admin or analyst has,
+   or nobody is added.
+2. Sign in as the new admin, find the old one's `id` in `GET /analysts`, and send
+   `POST /analysts/:id/disable`. Their sessions and keys end, and their quotes stay.
+3. Disable any other account in that list whose password the old admin may know.
+
+An admin can disable and enable every analyst and every earlier admin, and gets 403 for themselves or a
+later one. Starting again with an earlier admin's name doesn't let them back, raise them or change their
+password.
+
 ## Quotes
 
 A quote has the fields above, and may have a `dividend_yield`. `kind` is `call` or `put`. Rates and
@@ -48,7 +60,7 @@ quote is saved, and comes back with its `id`, `status`, `volatility`, `reason`, 
 | `POST /login`, `POST /logout` | Starts a session from `name` and `password`, or ends it |
 | `POST /password` | Takes `password` and `new_password`, and returns a new session |
 | `POST /analysts`, `GET /analysts` | Admin only: adds an analyst from `name` and `password`, or lists them |
-| `POST /analysts/:id/disable`, `…/enable` | Admin only: shuts an analyst out, or lets them back |
+| `POST /analysts/:id/disable`, `…/enable` | Admin only: shuts out an analyst or an earlier admin, or lets them back |
 | `POST /keys` | Takes `label` and `password`, and shows a script's `key` once. Send it as a bearer token |
 | `GET /keys`, `DELETE /keys/:id` | Lists or revokes your keys |
 | `POST /quotes` | Saves and solves a quote |
@@ -117,5 +129,7 @@ These are only tested:
 - That the rest of the team is served while one analyst has many slow searches or exports.
 - That a search can filter and sort by each of a quote's 16 fields.
 - Sign-in, keys and who may reach what, and that no password or token is logged or stored as it was sent.
+- That after any starts, an admin can shut out just the analysts and the earlier admins, and that admins
+  who are added at once aren't equals.
 - That no reply depends on another analyst's keys or filters, except that a new filter's id counts
   the team's filters.

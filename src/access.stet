@@ -10,7 +10,8 @@ import server/row_ids
 import server/tables
 import ./database { accounts }
 
-pub const admin_role = 1
+// An analyst's role is 0, and each admin's is above those of the admins before them.
+pub const lowest_admin_role = 1
 
 // A bearer token is an analyst's session or a script's key. A route refuses keys unless it lists
 // them in `caller_kinds`.

@@ -21,6 +21,22 @@ pub fn add_routes(edit router: http.Router<Text>) {
   router.change("POST /analysts/:id/enable", enable_analyst)
 }
 
+// An admin can shut out only those with a lower role, so a new one's is above everyone's. A name
+// that's already a member's keeps its role, and stays shut out if it is.
+pub fn add_admin_from_env() {
+  highest = members_sql.list().items.map(member => member.role).max() else 0
+  members.add_admin_from_env_with("ADMIN_NAME", "ADMIN_PASSWORD", accounts, highest + 1, break_tie)
+}
+
+// Another copy of the service may have added an admin since this one read the roles, and they can't
+// be read again in a transaction. But members are never removed, so the count of them is higher
+// than any role that an earlier start gave.
+fn break_tie(edit tx: Tx, admin: members.NewMember) {
+  count =
+    tx.one<Int>("select count(*) from {members_sql.member_names()}") else panic("a count has a row")
+  members.set_role(edit tx, admin.id, max(admin.role, count), members.allowed_by_app(), accounts)
+}
+
 // The library limits wrong guesses itself.
 fn log_in(_: Anyone<NoLimit>, request: Request) -> Response {
   members.log_in_by_name(request, accounts)

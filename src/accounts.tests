@@ -3,7 +3,7 @@ import server/scenarios {
 }
 import ./desk {
   batch_of, call_at, credentials, new_analyst, new_script, password_of, restart_with_admin,
-  signed_in, with_old_database, with_server,
+  signed_in, with_server, write_as_old_release,
 }
 
 with scenarios
@@ -149,11 +149,12 @@ test "after any starts, an admin can shut out just the analysts and the earlier 
   is_old_database: Bool,
 ) {
   set_time_limit(5m)
-  if is_old_database {
-    with_old_database([], () => expect_seniority_after(starts, ["admin", "elder"]))
-  } else {
-    with_server(() => expect_seniority_after(starts, ["admin"]))
-  }
+  with_server(() => {
+    if not is_old_database { return expect_seniority_after(starts, ["admin"]) }
+    restart_with_admin("elder")
+    write_as_old_release("update st_member set role = 1")
+    expect_seniority_after(starts, ["admin", "elder"])
+  })
 }
 
 test "a session ends after 30 days, even if it's in use" {

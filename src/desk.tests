@@ -1,6 +1,6 @@
 // Helpers for the tests that run the real server beside an empty database.
 import json
-import sql { Sql }
+import sql
 import server/db { Schema }
 import server/scenarios { Reply, TestClient, anonymous, as_user, start }
 import server/test_db
@@ -11,21 +11,11 @@ pub fn with_server(scene: fn()) {
   test_db.run(main.main, database.Migrations.steps, settings: admin_settings("admin"), scene)
 }
 
-// Starts on a database as the first release left it, with the admins "admin" and "elder", and
-// `rows`.
-pub fn with_old_database(rows: [Sql], scene: fn()) {
-  var inserts: List<Sql> = [
-    """
-      insert into st_member (id, name, login_name, role, stamp) values
-      ('m01', 'admin', 'admin', 1, '$argon2id$v=19$m=7168,t=5,p=1$YL5quQabdfpggWQ5ty9VEw$G8srpWgn9GtpmxcgJU5eLwdY9DfK8Y97K1daTSqw294'),
-      ('m02', 'elder', 'elder', 1, '$argon2id$v=19$m=7168,t=5,p=1$lIoVuD/xbl0RyymLde/zDQ$plGBB+g4PzZ41hovUYy2K3Tj34TIi6j4+GBF0g1+5cw')
-      """,
-    "insert into st_added_admin select encode(sha256(name::bytea), 'hex') from st_member",
-  ]
-
-  inserts.extend(rows)
-  steps = database.Migrations.steps[..10]
-  test_db.run(main.main, steps, settings: admin_settings("admin"), inserts: inserts, scene)
+// Leaves rows as an earlier release did, and this one wouldn't.
+pub fn write_as_old_release(statement: sql.Statement) {
+  with db.Pool = db.new_pool(), db.Db = test_db.of_scene() {
+    db.transaction(tx => tx.execute(statement))
+  }
 }
 
 pub fn restart_with_admin(name: Str) { start(admin_settings(name)) }

@@ -1,6 +1,6 @@
 import tasks
 import server/scenarios { Reply, TestClient, wait, write }
-import ./desk { batch_of, call_at, fill_book, new_analyst, with_server }
+import ./desk { batch_of, call_at, fill_book, new_analyst, signed_in, with_server }
 
 with scenarios
 
@@ -101,6 +101,19 @@ test "a stalled export is cut off, and can't be taken for a whole one" {
     fill_large_book(ann)
     begin_export(ann, "/quotes.csv")
     wait(90s)
+    expect finish_export().end is :truncated
+  })
+}
+
+test "an export is cut off soon after its analyst is shut out" {
+  set_time_limit(2m)
+  with_server(() => {
+    (ann, admin) = (new_analyst("ann"), signed_in("admin"))
+    fill_large_book(ann)
+    begin_export(ann, "/quotes.csv")
+    id = admin.get("/analysts").text_at("items.1.id")
+    expect admin.post("/analysts/{id}/disable", "").status() == 204
+    wait(31s)
     expect finish_export().end is :truncated
   })
 }

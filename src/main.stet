@@ -14,7 +14,6 @@ import server/config
 import server/db { Db, Tx }
 import server/db_query
 import server/http
-import server/members
 import server/session
 import server/session_sql
 import server/slots
@@ -61,7 +60,7 @@ fn main() {
   system.private_file_modes()  // so that this machine's other users can't read what it saves
   host = settings.host("HOST") else "127.0.0.1"
   port = settings.port("PORT") else 8080
-  http_config = http.Config { max_body: 65_536, staff_role: access.admin_role }
+  http_config = http.Config { max_body: 65_536, staff_role: access.lowest_admin_role }
 
   // Check the settings first, since a migration can't be undone.
   http_config.validate(host)
@@ -73,9 +72,7 @@ fn main() {
 
   account.reserve_hash_memory()
   session.bearer_only()
-  with Db = opened {
-    members.add_admin_from_env("ADMIN_NAME", "ADMIN_PASSWORD", database.accounts, access.admin_role)
-  }
+  with Db = opened { accounts.add_admin_from_env() }
 
   // Up to four cores serve requests. They share what's created above, and the database's
   // connections. Each has its own copy of anything that's created inside this call.
