@@ -1,6 +1,6 @@
 import json
 import server/scenarios { TestClient }
-import ./desk { add_each_outcome, fill_book, listed_ids, new_analyst, with_server }
+import ./desk { add_each_outcome, call_at, fill_book, listed_ids, new_analyst, with_server }
 import ./samples { option }
 import ./terms { Terms }
 
@@ -108,6 +108,29 @@ test "a search that makes no sense is refused" {
       "expiry=0000-01-01", "filter=expiry%3E0000-01-01", "underlying=A%00", "filter=kind%3D'%00'",
     ] {
       expect ann.get("/quotes?{query}").status() == 400
+    }
+  })
+}
+
+test "a slip in a search is refused by name, and doesn't return the whole book" {
+  with_server(() => {
+    ann = new_analyst("ann")
+    _ = ann.post("/quotes", call_at(10.4506, underlying: "ZED"))
+    _ = ann.post("/filters", `{"name":"Z","underlying":"ZED"}`)
+    for (path, field) in [
+      ("/quotes?kind=put", "kind"),
+      ("/quotes.csv?underlier=ZED", "underlier"),
+      ("/quotes?underlier=", "underlier"),
+      ("/quotes.csv?limit=1", "limit"),
+      ("/filters/1/quotes?status=rejected", "status"),
+      ("/filters/1/quotes.csv?status=rejected", "status"),
+    ] {
+      refused = ann.get(path)
+      expect refused.status() == 400 and refused.text_at("field") == field
+    }
+
+    for path in ["/quotes?underlying=ZED&status=&limit=5", "/filters/1/quotes?limit=1"] {
+      expect ann.get(path).json_at("items.0") == ann.get("/quotes/1").body
     }
   })
 }
