@@ -1,5 +1,5 @@
 import json
-import server/scenarios { TestClient }
+import server/scenarios { TestClient, served_routes }
 import ./desk { add_each_outcome, call_at, fill_book, listed_ids, new_analyst, with_server }
 import ./samples { option }
 import ./terms { Terms }
@@ -131,6 +131,57 @@ test "a slip in a search is refused by name, and doesn't return the whole book" 
 
     for path in ["/quotes?underlying=ZED&status=&limit=5", "/filters/1/quotes?limit=1"] {
       expect ann.get(path).json_at("items.0") == ann.get("/quotes/1").body
+    }
+  })
+}
+
+// The parameters that a route takes, if it searches the book.
+fn parameters_of(route: Str) -> List<Text>? {
+  search: List<Text> = ["underlying", "expiry", "status", "filter", "sort"]
+  paging: List<Text> = ["limit", "after"]
+  match route {
+    "/quotes" => search + paging
+    "/quotes.csv" => search
+    "/filters/:id/quotes" => paging
+    "/filters/:id/quotes.csv" => List<Text>()
+    else => none
+  }
+}
+
+// A search is known by its reply, so one that's added later is found too.
+fn search_routes(analyst: TestClient) -> List<Text> {
+  served_routes().filter_map(((method, route)) => {
+    if method != "GET" { return none }
+    body = analyst.get(route.replace(":id", "1")).body
+    if body.contains("ACME") and body.contains("BOLT") { route } else { none }
+  })
+}
+
+type ShortText = Text where 1 <= it.size <= 40
+
+test "every search takes its own parameters, and refuses any other by name" (drawn: ShortText) {
+  set_time_limit(2m)
+  with_server(() => {
+    ann = new_analyst("ann")
+    fill_book(ann)
+    _ = ann.post("/filters", `{"name":"All"}`)
+    routes = search_routes(ann)
+    expect routes.size == 4
+
+    names = [copy drawn, "id", "Sort", "sort ", "sort[]"] + (parameters_of("/quotes") else [])
+    for route in routes {
+      path = route.replace(":id", "1")
+      taken = parameters_of(route) else panic("a new search needs its parameters listed")
+      left_out = taken.map(name => "{name}=&").join("")
+      expect ann.get("{path}?{left_out}").body == ann.get(path).body
+
+      for name in names.filter(name => not taken.has(name)) {
+        sent = name.percent_encode()
+        for query in ["{sent}=1", "{sent}=", sent, "{left_out}{sent}=1"] {
+          refused = ann.get("{path}?{query}")
+          expect refused.status() == 400 and refused.text_at("field") == name
+        }
+      }
     }
   })
 }
