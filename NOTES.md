@@ -1,8 +1,6 @@
 # Notes
 
 ## Open questions
-- **Should a search refuse a parameter that it doesn't know?** Today `?kind=put` or a misspelled `?underlier=X`
-  is ignored, so the whole book comes back. Refusing would also break a client that adds its own parameters.
 - **Is an export for spreadsheets, or for programs?** I took it to be for spreadsheets, so an underlying that
   one would alter or run, such as `0700`, `TRUE` or `=X`, is written with a `'` in front. A program has to strip that.
 - **Will anyone change quotes in the database by hand?** I took it that nobody will. Such an `update` can leave
@@ -38,6 +36,7 @@
 7. One analyst's searches and exports, however many or slow, don't keep the rest of the team waiting for a connection.
 8. Whoever runs the service can shut out anyone, an admin included, and a person who's shut out reaches nothing
    by any password, session or key. No admin can shut out themselves or a later admin.
+9. No search silently ignores a parameter that has a value.
 
 ## Other rules
 - The lower bound is lowered by its own rounding error, about 2e-15 of the upper bound, so that a fair

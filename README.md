@@ -78,6 +78,16 @@ filters and keys take a `limit`, and the last page's `next` as `after`. To retry
 send the same `Idempotency-Key` header, within a day. If one of its quotes has since been deleted, the
 retry gets 409 `already_done`, and saves nothing.
 
+These routes refuse any other parameter, even an empty one, with 400 and its name in `field`. One of their
+own that's empty counts as left out.
+
+| Route | Takes |
+|-|-|
+| `GET /quotes` | `underlying`, `expiry`, `status`, `filter`, `sort`, `limit`, `after` |
+| `GET /quotes.csv` | The first five of those |
+| `GET /filters/:id/quotes` | `limit`, `after` |
+| `GET /filters/:id/quotes.csv` | None |
+
 ## What's proved, and what's tested
 
 These are proved of every quote's solution, in terms of the prices and bounds that the service computes:
@@ -128,6 +138,7 @@ These are only tested:
   ends as a broken download.
 - That the rest of the team is served while one analyst has many slow searches or exports.
 - That a search can filter and sort by each of a quote's 16 fields.
+- That every route which searches the book refuses the parameters that it doesn't take.
 - Sign-in, keys and who may reach what, and that no password or token is logged or stored as it was sent.
 - That after any starts, an admin can shut out just the analysts and the earlier admins, and that admins
   who are added at once aren't equals.

@@ -1,18 +1,23 @@
 // Exporting quotes as CSV.
 import csv { Csv }
 import server/db
-import server/http { SignedIn }
+import server/http { Request, SignedIn }
 import server/sheets
 import server/verbs { Verbs }
 import ./book { Quote }
-import ./search { Search }
+import ./search { Search, refuse_other_parameters, search_parameters }
 import ./turns
 
 // An export holds a database connection until its client has read it all, so it has a time limit.
 pub const limits = http.Options { time_limit: 10m, priority: :low }
 
 pub fn add_routes(edit router: http.Router<Text>) {
-  router.with(limits, group => group.stream("GET /quotes.csv", send))
+  router.with(limits, group => group.stream("GET /quotes.csv", export_quotes))
+}
+
+fn export_quotes(caller: SignedIn<Text>, edit out: http.Stream, request: Request, search: Search) {
+  refuse_other_parameters(request, search_parameters)
+  send(caller, edit out, search)
 }
 
 // The rows come from one snapshot, so none is missed or repeated if the book changes meanwhile.

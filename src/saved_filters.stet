@@ -4,13 +4,14 @@ import format { Flat }
 import json { Json }
 import sql { Row }
 import server/db { Page, Tx }
-import server/http { Created, SignedIn }
+import server/http { Created, Request, SignedIn }
+import server/owned
 import server/row_ids { Id }
 import server/verbs { Verbs }
 import ./access { SavedFilters }
 import ./book { Quote }
 import ./export
-import ./search { Paging, Search }
+import ./search { Paging, Search, paging_parameters, refuse_other_parameters }
 
 pub fn add_routes(edit router: http.Router<Text>) {
   router.change("POST /filters", add_filter)
@@ -40,7 +41,7 @@ fn add_filter(caller: SignedIn<Text>, edit tx: Tx, new: NewFilter) -> Created<Sa
   )
 }
 
-fn list_filters(caller: SignedIn<Text>, paging: Paging) -> Page<SavedFilter> {
+fn list_filters(caller: SignedIn<Text>, paging: owned.Wanted<1000>) -> Page<SavedFilter> {
   db.page<SavedFilter>(access.own_filters(caller), "name", paging.page())
 }
 
@@ -53,10 +54,22 @@ fn saved_search(caller: SignedIn<Text>, id: Id<SavedFilters>) -> Search {
   error.found(db.one<Search>("select * from {access.own_filters(caller)} where id = {id}"))
 }
 
-fn run_filter(caller: SignedIn<Text>, id: Id<SavedFilters>, paging: Paging) -> Page<Quote> {
+fn run_filter(
+  caller: SignedIn<Text>,
+  request: Request,
+  id: Id<SavedFilters>,
+  paging: Paging,
+) -> Page<Quote> {
+  refuse_other_parameters(request, paging_parameters)
   saved_search(caller, id).page(caller, paging)
 }
 
-fn export_filter(caller: SignedIn<Text>, edit out: http.Stream, id: Id<SavedFilters>) {
+fn export_filter(
+  caller: SignedIn<Text>,
+  edit out: http.Stream,
+  request: Request,
+  id: Id<SavedFilters>,
+) {
+  refuse_other_parameters(request, [])
   export.send(caller, edit out, saved_search(caller, id))
 }

@@ -1,12 +1,14 @@
 // Filtering and sorting the book.
+import error
 import filters
+import format
 import json { Json }
 import sql { Row }
 import time { Date }
+import url
 import server/db { Page }
 import server/db_query { column }
-import server/http { SignedIn }
-import server/owned
+import server/http { Request, SignedIn }
 import server/verbs { Verbs }
 import ./access
 import ./book { Quote, Status }
@@ -27,15 +29,40 @@ pub data Search is Json, Row, http.Query {
   sort: Expression = "",
 }
 
-pub type Paging = owned.Wanted<1000>
+const max_page_size = 1000
+pub type PageSize = Int where 1 <= it <= max_page_size
 
-fn list_quotes(caller: SignedIn<Text>, search: Search, paging: Paging) -> Page<Quote> {
+// Unlike `owned.Wanted`, this takes an empty `limit` as one that's left out.
+pub data Paging is http.Query { limit: PageSize? = none, after: Text? = none }
+
+pub const search_parameters: List<Str> = format.names_of<Search, http.InQuery>()
+pub const paging_parameters: List<Str> = format.names_of<Paging, http.InQuery>()
+
+// The router ignores a parameter that no input has, and a search that did so would look like a real
+// answer. So each route that searches the book begins with this.
+pub fn refuse_other_parameters(request: Request, known: [Str]) {
+  (_, query) = request.target().cut('?')
+  for parameter in url.parse_query(query else "") {
+    if not known.has(parameter.name) {
+      fail error.with_field(error.bad_request("this route has no such parameter"), parameter.name)
+    }
+  }
+}
+
+fn list_quotes(
+  caller: SignedIn<Text>,
+  request: Request,
+  search: Search,
+  paging: Paging,
+) -> Page<Quote> {
+  refuse_other_parameters(request, search_parameters + paging_parameters)
   search.page(caller, paging)
 }
 
 pub fn Search.page(self, caller: SignedIn<Text>, paging: Paging) -> Page<Quote> {
   query = @query(caller)
-  turns.take_turn(caller.id, :search, () => query.page<Quote>(paging.page()))
+  wanted = db.PageRequest { after: paging.after, limit: paging.limit else max_page_size }
+  turns.take_turn(caller.id, :search, () => query.page<Quote>(wanted))
 }
 
 // Fails with 400 if the filter or the sort order can't be read, or doesn't fit the book's fields.

@@ -106,6 +106,7 @@ test "a search that makes no sense is refused" {
     for query in [
       "status=stale", "expiry=soon", "filter=price%3E", "filter=delta%3E1", "sort=delta",
       "expiry=0000-01-01", "filter=expiry%3E0000-01-01", "underlying=A%00", "filter=kind%3D'%00'",
+      "limit=0", "limit=1001", "after=nowhere", "=ZED", "status=&status=solved",
     ] {
       expect ann.get("/quotes?{query}").status() == 400
     }
