@@ -1,4 +1,5 @@
-import server/scenarios
+import json
+import server/scenarios { Reply, TestClient }
 import ./desk {
   batch_of, call_at, float_at, listed_ids, new_analyst, with_server, write_as_old_release,
 }
@@ -19,5 +20,66 @@ test "an underlying that's pasted with an unseen space at one end is refused" {
     expect listed_ids(ann, "/quotes") == []
     expect ann.get("/quotes?underlying=ZED%C2%A0").status() == 400
     expect ann.post("/quotes", call_at(10.4506, underlying: "BRK\u{a0}B")).status() == 201
+  })
+}
+
+// All of Unicode's White_Space, and the two spaces that have no width.
+const spaces: Str = "\t\n\u{b}\u{c}\r \u{85}\u{a0}\u{1680}\u{2000}\u{2001}\u{2002}\u{2003}\u{2004}\u{2005}\u{2006}\u{2007}\u{2008}\u{2009}\u{200a}\u{2028}\u{2029}\u{202f}\u{205f}\u{3000}\u{200b}\u{feff}"
+
+// Gives an underlying to each route that takes one. Quote 1 has to exist.
+fn send_everywhere(analyst: TestClient, name: Str) -> List<Reply> {
+  quote = call_at(10.0, underlying: name)
+  [
+    analyst.post("/quotes", quote),
+    analyst.post("/quotes/bulk", batch_of([call_at(10.0), quote])),
+    analyst.patch("/quotes/1", json.object().put("underlying", name).finish()),
+    analyst.get("/quotes?underlying={name.percent_encode()}"),
+    analyst.get("/quotes.csv?underlying={name.percent_encode()}"),
+    analyst.post("/filters", json.object().put("name", name).put("underlying", name).finish()),
+  ]
+}
+
+test "every space is refused at either end just as a plain one is, and is allowed inside" {
+  set_time_limit(2m)
+  with_server(() => {
+    ann = new_analyst("ann")
+    _ = ann.post("/quotes", call_at(10.0))
+    refusals = send_everywhere(ann, "ZED ").map(reply => (reply.status(), reply.body))
+    expect refusals.all(((status, _)) => status == 400)
+    for space in spaces.chars {
+      for name in ["ZED{space}", "{space}ZED", "{space}"] {
+        expect send_everywhere(ann, name).map(reply => (reply.status(), reply.body)) == refusals
+      }
+
+      expect send_everywhere(ann, "BRK{space}B").map(reply => reply.status())
+        == [201, 201, 200, 200, 200, 201]
+    }
+  })
+}
+
+test "a quote or a filter that was saved with such a name can still be used" {
+  set_time_limit(2m)
+  name = each("ZED\u{a0}", "\u{3000}ZED", "ZED\u{200b}", "\u{feff}ZED", "\u{a0}")
+  with_server(() => {
+    ann = new_analyst("ann")
+    _ = ann.post("/quotes/bulk", batch_of(List.filled(3, call_at(10.4506))))
+    _ = ann.post("/filters", `{"name":"Z","sort":"underlying"}`)
+    write_as_old_release("update quote set underlying = {name}")
+    write_as_old_release("update saved_filter set underlying = {name}")
+
+    expect ann.get("/quotes/1").text_at("underlying") == name
+    expect ann.get("/filters").text_at("items.0.underlying") == name
+    for path in ["/quotes", "/filters/1/quotes"] {
+      expect listed_ids(ann, path) == [1, 2, 3]
+      expect ann.get("{path}.csv").body.count(name + `","call"`) == 3
+    }
+
+    expect ann.patch("/quotes/1", `{"underlying":"ZED"}`).status() == 200
+    expect listed_ids(ann, "/quotes", "underlying=ZED") == [1]
+    expect float_at(ann.get("/quotes/1"), "volatility").is_near(0.2, 5e-5)
+
+    expect ann.delete("/quotes/2").status() == 204
+    expect listed_ids(ann, "/filters/1/quotes") == [3]
+    expect ann.delete("/filters/1").status() == 204
   })
 }
