@@ -37,6 +37,7 @@
 8. Whoever runs the service can shut out anyone, an admin included, and a person who's shut out reaches nothing
    by any password, session or key. No admin can shut out themselves or a later admin.
 9. No search silently ignores a parameter that has a value.
+10. Everything that an earlier release saved can still be read.
 
 ## Other rules
 - The lower bound is lowered by its own rounding error, about 2e-15 of the upper bound, so that a fair
@@ -48,8 +49,11 @@
   year 0, or a NUL in an underlying.
 - Saving the same terms twice makes two quotes. A fix replaces a quote, and no history is kept.
 - A quote is solved as of `quoted_on`, and stays as it is when its expiry passes.
-- An underlying has 1 to 64 characters, and a search matches it exactly, including its case. Only ASCII spaces
-  are refused at its ends, so one that's pasted with a no-break space is a different underlying.
+- An underlying has 1 to 64 characters, and a search matches it exactly, including its case.
+- An underlying can't begin or end with Unicode white space, U+200B or U+FEFF, in a quote, a fix, a search or a
+  new filter. Inside a name they're allowed, and a `filter` expression may compare with any text.
+- A quote or a filter that was saved with such a name still works, but a fix to that quote gets 400 unless it
+  also gives the right name.
 - A search with no `sort` is in order of id. A page has at most 1,000 quotes.
 - An export shows the book at one moment, and is cut off after 10 minutes, or if its client reads nothing for one.
 - An analyst runs one export and four searches at a time. More wait their turn, and get 429 after 5 minutes for

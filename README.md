@@ -44,6 +44,9 @@ volatilities are yearly fractions, compounding is continuous, and a year is 365 
 quote is saved, and comes back with its `id`, `status`, `volatility`, `reason`, `lower_bound`,
 `upper_bound` and `iterations`. Only a solved one has a volatility.
 
+An `underlying` can't begin or end with any kind of space, such as a no-break one. If an earlier release
+saved one that does, `PATCH` the quote with the right name.
+
 | `status` | `reason` | Meaning |
 |-|-|-|
 | `solved` | null | The volatility reprices the quote within the tolerance |
@@ -139,6 +142,7 @@ These are only tested:
 - That the rest of the team is served while one analyst has many slow searches or exports.
 - That a search can filter and sort by each of a quote's 16 fields.
 - That every route which searches the book refuses the parameters that it doesn't take.
+- That each kind of space is refused at an underlying's ends, and that rows which already have one can be read.
 - Sign-in, keys and who may reach what, and that no password or token is logged or stored as it was sent.
 - That after any starts, an admin can shut out just the analysts and the earlier admins, and that admins
   who are added at once aren't equals.

@@ -2,7 +2,7 @@ import json
 import time { Date }
 import server/scenarios { TestClient, kill, start }
 import ./desk { batch_of, float_at, new_analyst, with_server }
-import ./samples { Market, option }
+import ./samples { Market, option, spaces }
 
 with scenarios
 
@@ -20,8 +20,20 @@ fn expect_saved(analyst: TestClient, batch: [Terms]) {
 
 type ShortBatch = List<Terms> where it.size <= 20
 
+// Drawn terms can have a name that only an old row may.
+fn has_space_at_an_end(terms: Terms) -> Bool {
+  name = Str(terms.underlying)
+  spaces.char_list().any(space => name.starts_with("{space}") or name.ends_with("{space}"))
+}
+
 test "every well-formed quote is saved" (batch: ShortBatch) {
-  with_server(() => expect_saved(new_analyst("ann"), batch))
+  with_server(() => {
+    ann = new_analyst("ann")
+    expect_saved(ann, batch.filter(terms => not has_space_at_an_end(terms)))
+    for terms in batch.filter(has_space_at_an_end) {
+      expect ann.post("/quotes", json.encode(terms)).text_at("field") == "underlying"
+    }
+  })
 }
 
 test "the database keeps the most extreme numbers and dates" {

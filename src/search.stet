@@ -73,7 +73,7 @@ pub fn Search.query(self, caller: SignedIn<Text>) -> db_query.Query {
 fn Search.condition(self) -> filters.Filter {
   var parts = List<filters.Filter>()
   if @underlying is some(symbol) {
-    parts.push(filters.compare("underlying", :equal, :text(symbol)))
+    parts.push(filters.compare("underlying", :equal, :text(Text(symbol))))
   }
 
   if @expiry is some(day) { parts.push(filters.compare("expiry", :equal, :date(day))) }

@@ -3,6 +3,7 @@ import server/scenarios { Reply, TestClient }
 import ./desk {
   batch_of, call_at, float_at, listed_ids, new_analyst, with_server, write_as_old_release,
 }
+import ./samples { spaces }
 
 with scenarios
 
@@ -22,9 +23,6 @@ test "an underlying that's pasted with an unseen space at one end is refused" {
     expect ann.post("/quotes", call_at(10.4506, underlying: "BRK\u{a0}B")).status() == 201
   })
 }
-
-// All of Unicode's White_Space, and the two spaces that have no width.
-const spaces: Str = "\t\n\u{b}\u{c}\r \u{85}\u{a0}\u{1680}\u{2000}\u{2001}\u{2002}\u{2003}\u{2004}\u{2005}\u{2006}\u{2007}\u{2008}\u{2009}\u{200a}\u{2028}\u{2029}\u{202f}\u{205f}\u{3000}\u{200b}\u{feff}"
 
 // Gives an underlying to each route that takes one. Quote 1 has to exist.
 fn send_everywhere(analyst: TestClient, name: Str) -> List<Reply> {
@@ -74,6 +72,11 @@ test "a quote or a filter that was saved with such a name can still be used" {
       expect ann.get("{path}.csv").body.count(name + `","call"`) == 3
     }
 
+    for fix in [`{"price":9}`, json.object().put("underlying", name).finish()] {
+      refused = ann.patch("/quotes/1", fix)
+      expect refused.status() == 400 and refused.text_at("field") == "underlying"
+    }
+
     expect ann.patch("/quotes/1", `{"underlying":"ZED"}`).status() == 200
     expect listed_ids(ann, "/quotes", "underlying=ZED") == [1]
     expect float_at(ann.get("/quotes/1"), "volatility").is_near(0.2, 5e-5)
@@ -81,5 +84,21 @@ test "a quote or a filter that was saved with such a name can still be used" {
     expect ann.delete("/quotes/2").status() == 204
     expect listed_ids(ann, "/filters/1/quotes") == [3]
     expect ann.delete("/filters/1").status() == 204
+  })
+}
+
+test "every name that an earlier release accepted can still be read" {
+  with_server(() => {
+    ann = new_analyst("ann")
+    _ = ann.post("/quotes", call_at(10.0))
+    _ = ann.post("/filters", `{"name":"Z"}`)
+    for space in spaces.chars {
+      for name in ["{space}ZED{space}", "{space}", "{space}".repeat(64)] {
+        if name != name.trim() { continue }  // Those were always refused.
+        write_as_old_release("update quote set underlying = {name}")
+        write_as_old_release("update saved_filter set underlying = {name}")
+        expect ann.get("/filters/1/quotes").text_at("items.0.underlying") == name
+      }
+    }
   })
 }
