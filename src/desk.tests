@@ -97,11 +97,11 @@ pub fn add_each_outcome(analyst: TestClient) {
   expect analyst.post("/quotes/bulk", batch).status() == 201
 }
 
-// Follows a list's pages to the end, two items at a time.
-pub fn listed_ids(client: TestClient, path: Str, query: Str = "") -> List<Int> {
+// Follows a list's pages to the end.
+pub fn listed_ids(client: TestClient, path: Str, query: Str = "", limit: Int = 2) -> List<Int> {
   var ids = List<Int>(), after = ""
   loop {
-    page = client.get("{path}?limit=2&after={after}&{query}")
+    page = client.get("{path}?limit={limit}&after={after}&{query}")
     for i in 0..page.int_at("items.size") { ids.push(page.int_at("items.{i}.id")) }
     after = json.parse(page.body).at("next").opt_text() else return ids
   }

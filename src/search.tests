@@ -34,6 +34,27 @@ test "a filter can join conditions, and be used with a status and a sort order" 
   })
 }
 
+test "the highest volatilities come first, and quotes that have none come last" {
+  with_server(() => {
+    ann = new_analyst("ann")
+    for price in [1.045, 10.4506, 14.2313] { _ = ann.post("/quotes", call_at(price)) }
+    expect_order(ann, "-volatility", [3, 2, 1])
+    expect_order(ann, "volatility", [2, 3, 1])
+    expect_order(ann, "-reason", [1, 2, 3])
+  })
+}
+
+// Tries a sort order in a list and an export, by itself and as a saved filter.
+fn expect_order(analyst: TestClient, sort: Str, ids: List<Int>) {
+  saved = analyst.post("/filters", json.object().put("name", sort).put("sort", sort).finish())
+  for (path, query) in [("/quotes", "sort={sort}"), ("/filters/{saved.int_at("id")}/quotes", "")] {
+    for limit in [1, 2, 1000] { expect listed_ids(analyst, path, query, limit) == ids }
+    rows = analyst.get("{path}.csv?{query}").body.lines()
+    expect rows[1..].map(row => row.cut(',').0.trim_chars("\"").to_int() else panic("it's an id"))
+      == ids
+  }
+}
+
 // One quote's value in one field. These compare as a search should, with null as the largest.
 data Cell is Ordered { is_null: Bool, number: F64, text: Text }
 
