@@ -40,7 +40,7 @@ test "the highest volatilities come first, and quotes that have none come last" 
     for price in [1.045, 10.4506, 14.2313] { _ = ann.post("/quotes", call_at(price)) }
     expect_order(ann, "-volatility", [3, 2, 1])
     expect_order(ann, "volatility", [2, 3, 1])
-    expect_order(ann, "-reason", [1, 2, 3])
+    expect_order(ann, "-reason", [1, 3, 2])
   })
 }
 
@@ -55,7 +55,7 @@ fn expect_order(analyst: TestClient, sort: Str, ids: List<Int>) {
   }
 }
 
-// One quote's value in one field. These compare as a search should, with null as the largest.
+// One quote's value in one field. These compare as a rising order should, with null last.
 data Cell is Ordered { is_null: Bool, number: F64, text: Text }
 
 fn Cell.of(value: json.Node) -> Cell {
@@ -102,7 +102,8 @@ test "a filter and a sort order can use any field" {
       ids = List.filled_by(9, i => i + 1)
       rising = ids.sorted_by(id => cells[id - 1])
       expect listed_ids(ann, "/quotes", "sort={field}") == rising
-      expect listed_ids(ann, "/quotes", "sort=-{field},-id") == rising.reversed()
+      falling = rising.reversed().sorted_by(id => cells[id - 1].is_null)
+      expect listed_ids(ann, "/quotes", "sort=-{field},-id") == falling
       orders.add(rising)
 
       for cell in cells {
@@ -114,6 +115,57 @@ test "a filter and a sort order can use any field" {
     }
 
     expect orders.size == 16
+  })
+}
+
+// `field` is a place among a quote's 16.
+data SortKey { field: Int, is_descending: Bool } where 0 <= field < 16
+type SortKeys = List<SortKey> where it.size <= 2
+
+data Column { field: Text, cells: List<Cell> }
+
+fn plainly_sorted(columns: [Column], keys: [SortKey]) -> List<Int> {
+  // Ties go by id, the way that the last key runs. Each sort is stable, so the final one counts
+  // most.
+  var ids = List.filled_by(9, i => i + 1)
+  if keys[keys.size - 1].is_descending { ids.reverse() }
+  for key in reverse keys {
+    cells = columns[key.field].cells
+    ids.sort_by(id => {
+      cell = cells[id - 1]
+      ahead = cells.count(other => if key.is_descending { other > cell } else { other < cell })
+      (cell.is_null, ahead)
+    })
+  }
+
+  ids
+}
+
+test "wherever a field is in a sort order, quotes with no value in it come last" (
+  before: SortKeys,
+  after: SortKeys,
+) {
+  set_time_limit(5m)
+  with_server(() => {
+    ann = new_analyst("ann")
+    fill_varied_book(ann)
+    page = json.parse(ann.get("/quotes").body)
+    quotes = page.at("items")
+    var columns = List<Column>()
+    for member in quotes.item(0).entries() {
+      cells = List.filled_by(9, i => Cell.of(quotes.item(i).at(member.name)))
+      columns.push(Column { field: member.name, cells })
+    }
+
+    for field, column in columns {
+      if not column.cells.any(cell => cell.is_null) { continue }
+      for is_descending in [false, true] {
+        keys = before + [SortKey { field, is_descending }] + after
+        sort =
+          keys.map(key => (if key.is_descending { "-" } else { "" }) + columns[key.field].field)
+        expect_order(ann, sort.join(","), plainly_sorted(columns, keys))
+      }
+    }
   })
 }
 
