@@ -54,7 +54,8 @@
   new filter. Inside a name they're allowed, and a `filter` expression may compare with any text.
 - A quote or a filter that was saved with such a name still works, but a fix to that quote gets 400 unless it
   also gives the right name.
-- A search with no `sort` is in order of id. A page has at most 1,000 quotes.
+- A search with no `sort` is in order of id. Ties go by id, falling if the last sort field does.
+- A page has at most 1,000 quotes.
 - An export shows the book at one moment, and is cut off after 10 minutes, or if its client reads nothing for one.
 - An analyst runs one export and four searches at a time. More wait their turn, and get 429 after 5 minutes for
   an export, or 25 seconds for a search. Four analysts' slow downloads can still keep a fifth's export waiting.

@@ -76,7 +76,8 @@ saved one that does, `PATCH` the quote with the right name.
 | `GET /healthz` | Says that the service is up |
 
 A search has any of `underlying`, `expiry`, `status`, `filter` and `sort`. A `filter` is a condition on a
-quote's fields, such as `expiry < 2028-01-01 and (volatility > 0.5 or kind = "put")`. Lists of quotes,
+quote's fields, such as `expiry < 2028-01-01 and (volatility > 0.5 or kind = "put")`. A `sort` lists
+fields, with a `-` for descending, and a quote with no value in one comes last either way. Lists of quotes,
 filters and keys take a `limit`, and the last page's `next` as `after`. To retry a submission safely,
 send the same `Idempotency-Key` header, within a day. If one of its quotes has since been deleted, the
 retry gets 409 `already_done`, and saves nothing.
@@ -140,7 +141,7 @@ These are only tested:
 - That an export shows one moment while quotes are fixed, deleted and added, and that one which is cut off
   ends as a broken download.
 - That the rest of the team is served while one analyst has many slow searches or exports.
-- That a search can filter and sort by each of a quote's 16 fields.
+- That a search can filter and sort by each of a quote's 16 fields, and that quotes with no value come last.
 - That every route which searches the book refuses the parameters that it doesn't take.
 - That each kind of space is refused at an underlying's ends, and that rows which already have one can be read.
 - Sign-in, keys and who may reach what, and that no password or token is logged or stored as it was sent.

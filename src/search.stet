@@ -67,7 +67,7 @@ pub fn Search.page(self, caller: SignedIn<Text>, paging: Paging) -> Page<Quote> 
 
 // Fails with 400 if the filter or the sort order can't be read, or doesn't fit the book's fields.
 pub fn Search.query(self, caller: SignedIn<Text>) -> db_query.Query {
-  db_query.build("quotes", @condition(), filters.parse_sort(@sort), _ => quote_table(caller))
+  db_query.build("quotes", @condition(), @order(), _ => quote_table(caller))
 }
 
 fn Search.condition(self) -> filters.Filter {
@@ -83,6 +83,17 @@ fn Search.condition(self) -> filters.Filter {
 
   if not @filter.is_blank() { parts.push(filters.parse(@filter)) }
   :all_of(parts)
+}
+
+const optional_fields: List<Text> = ["volatility", "reason", "lower_bound", "upper_bound"]
+
+// A quote with no value comes last, whichever way its field is sorted. Asking that of a field that
+// always has a value would keep Postgres from using its index.
+fn Search.order(self) -> List<filters.Sort> {
+  filters.parse_sort(@sort).map(key => {
+    is_optional = key.path.any(name => optional_fields.has(name))
+    filters.Sort { ..key, null_is_smallest: key.descending and is_optional }
+  })
 }
 
 fn quote_table(caller: SignedIn<Text>) -> db_query.Table {
