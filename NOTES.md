@@ -1,26 +1,7 @@
 # Notes
 
 ## Open questions
-- **Is an export for spreadsheets, or for programs?** I took it to be for spreadsheets, so an underlying that
-  one would alter or run, such as `0700`, `TRUE` or `=X`, is written with a `'` in front. A program has to strip that.
-- **Will anyone change quotes in the database by hand?** I took it that nobody will. Such an `update` can leave
-  the old volatility beside a new price. A trigger could refuse it, and a role without `update` would prevent it.
-- **Which model?** The spec names none. Quotes are European options under Black-Scholes-Merton, so
-  each also needs its kind, the spot price and the day it was quoted. American options are not handled.
-- **What are the tolerance and the iteration limit?** The spec states neither. The tolerance is one
-  billionth of the quoted price, so that a cheap option is solved as closely as a dear one. The limit is 100.
-  Floats can't always vouch for so little (see below). A floor, such as 1e-12 of the spot, would solve those too.
-- **What about a price exactly on a bound?** The spec rejects only prices beyond one, so it is solved.
-  On the lower bound the volatility is 0, unless that bound is minute (see below). On the upper bound no finite volatility is exact, so the
-  one stored is just large enough to reprice within the tolerance, and means little.
-- **Should a price with no time value be marked at 0?** Deep in the money, a price within the tolerance
-  of its intrinsic value says nothing about volatility. It is solved with 0, which `volatility = 0` finds.
-- **What about an option that expires on the day it was quoted?** Time is counted in whole days, so it
-  has none left, and is rejected as `expired`.
-- **Who may join, and who sees what?** The team has one book, and any analyst may read, fix or delete
-  any quote. So nobody signs up alone: an admin adds each analyst.
-- **Is it a secret how many filters the others have saved?** I took it not to be. Filters are numbered
-  across the team, so a new one's id gives that count, and nothing about whose they are or what they say.
+None.
 
 ## Rules that must always hold
 1. A price below the discounted intrinsic value, or above the upper bound, is rejected before any
@@ -40,6 +21,17 @@
 10. Everything that an earlier release saved can still be read.
 
 ## Other rules
+- Options are European, under Black-Scholes-Merton. Time is in whole days, so an option that expires on the day
+  it was quoted is `expired`.
+- The tolerance is 1e-9 of the quoted price, with no floor, and the limit is 100 iterations. A minute price that
+  floats can't vouch for is rightly unconverged.
+- A price exactly on a bound is solved. On the lower bound the volatility is 0, unless that bound is minute. On
+  the upper bound it's just large enough to reprice within the tolerance, and means little.
+- A price with no time value, which is one within the tolerance of its intrinsic value, is solved with 0.
+- The team shares one book: any analyst may read, fix or delete any quote, and an admin adds each analyst.
+- How many filters the team has saved is no secret, and a new filter's id gives that count.
+- An export is for spreadsheets, so the underlying `0700` is written as `'0700`.
+- Nobody changes quotes in the database by hand, so no trigger guards against that.
 - The lower bound is lowered by its own rounding error, about 2e-15 of the upper bound, so that a fair
   price isn't rejected for its last digit.
 - A quote is unconverged if rounding alone could exceed the tolerance. That can be so for a price under about
@@ -58,7 +50,7 @@
 - A page has at most 1,000 quotes.
 - An export shows the book at one moment, and is cut off after 10 minutes, or if its client reads nothing for one.
 - An analyst runs one export and four searches at a time. More wait their turn, and get 429 after 5 minutes for
-  an export, or 25 seconds for a search. Four analysts' slow downloads can still keep a fifth's export waiting.
+  an export, or 25 seconds for a search. Four analysts' slow downloads may keep a fifth's export waiting.
 - An analyst can't have two filters with one name. To change a filter, delete it and save it again.
 - A session lasts 30 days. A new password, or being disabled, ends an analyst's sessions and keys.
 - A search or an export that was asked for before its analyst was disabled may go on for up to 30 seconds.

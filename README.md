@@ -92,6 +92,9 @@ own that's empty counts as left out.
 | `GET /filters/:id/quotes` | `limit`, `after` |
 | `GET /filters/:id/quotes.csv` | None |
 
+An export is for spreadsheets, so an underlying that one would alter or run, such as `0700`, `TRUE` or `=X`,
+is written with a `'` in front. A program should read the JSON list, `GET /quotes`, which has names as they are.
+
 ## What's proved, and what's tested
 
 These are proved of every quote's solution, in terms of the prices and bounds that the service computes:

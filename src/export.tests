@@ -45,6 +45,16 @@ test "an underlying can't run as a spreadsheet's formula" {
   })
 }
 
+test "an export keeps a spreadsheet from altering a name, and the list has it as it is" {
+  name = each("0700", "TRUE")
+  with_server(() => {
+    ann = new_analyst("ann")
+    _ = ann.post("/quotes", call_at(10.0, underlying: name))
+    expect cells(ann.get("/quotes.csv"))[1][1] == "'{name}"
+    expect ann.get("/quotes").text_at("items.0.underlying") == name
+  })
+}
+
 // Saves quotes 1 to 3000. Their export is about five times what a scene's connection holds unread.
 fn fill_large_book(analyst: TestClient) {
   for price in [10.0, 11.0, 12.0] {
