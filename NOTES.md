@@ -14,11 +14,16 @@ None.
 5. A batch is saved whole or not at all, and retrying it under its idempotency key doesn't save it twice.
    No well-formed quote keeps the rest of its batch from being saved.
 6. Only the team reaches the book. A script's key can only submit quotes, and my saved filters and keys are mine.
-7. One analyst's searches and exports, however many or slow, don't keep the rest of the team waiting for a connection.
+7. One analyst's searches, marks and exports, however many or slow, don't keep the rest of the team waiting for a
+   connection.
 8. Whoever runs the service can shut out anyone, an admin included, and a person who's shut out reaches nothing
    by any password, session or key. No admin can shut out themselves or a later admin.
 9. No search silently ignores a parameter that has a value.
 10. Everything that an earlier release saved can still be read.
+11. A quote's `vega` and `firm` fit its terms as they now stand, and it's firm exactly when `vega` is at least `tick`.
+12. A mark's volatility is never below the lowest or above the highest of the quotes that it names. Those are all
+    firm, and of its underlying and day.
+13. One reply of marks sees the book at one moment, and asking for it saves nothing.
 
 ## Other rules
 - Options are European, under Black-Scholes-Merton. Time is in whole days, so an option that expires on the day
@@ -41,9 +46,14 @@ None.
   year 0, or a NUL in an underlying.
 - Saving the same terms twice makes two quotes. A fix replaces a quote, and no history is kept.
 - A quote is solved as of `quoted_on`, and stays as it is when its expiry passes.
-- An underlying has 1 to 64 characters, and a search matches it exactly, including its case.
-- An underlying can't begin or end with Unicode white space, U+200B or U+FEFF, in a quote, a fix, a search or a
-  new filter. Inside a name they're allowed, and a `filter` expression may compare with any text.
+- A `tick` never changes a quote's status or volatility, and the price needn't be a multiple of it. A null one gets
+  400, and a fix that leaves it out keeps it.
+- A position's `quantity` may be a fraction or 0. One of 0 that can't be marked still makes `total` null.
+- A position that's `expired` or `out_of_range` is told so, whether or not there are firm quotes.
+- A mark goes by strike alone, so neither the position's `kind` nor its `spot` changes which quotes it uses.
+- An underlying has 1 to 64 characters, and a search or a position matches it exactly, including its case.
+- An underlying can't begin or end with Unicode white space, U+200B or U+FEFF, in a quote, a fix, a position, a
+  search or a new filter. Inside a name they're allowed, and a `filter` expression may compare with any text.
 - A quote or a filter that was saved with such a name still works, but a fix to that quote gets 400 unless it
   also gives the right name.
 - A search with no `sort` is in order of id. Ties go by id, falling if the last sort field does.
@@ -51,9 +61,11 @@ None.
 - An export shows the book at one moment, and is cut off after 10 minutes, or if its client reads nothing for one.
 - An analyst runs one export and four searches at a time. More wait their turn, and get 429 after 5 minutes for
   an export, or 25 seconds for a search. Four analysts' slow downloads may keep a fifth's export waiting.
+  A request for marks counts as a search.
 - An analyst can't have two filters with one name. To change a filter, delete it and save it again.
 - A session lasts 30 days. A new password, or being disabled, ends an analyst's sessions and keys.
 - A search or an export that was asked for before its analyst was disabled may go on for up to 30 seconds.
 - An admin's `role` is above those of all earlier admins, and the numbers may skip. Admins who were added
   before there were ranks all have role 1, and can't disable each other.
+- A start warns that "no working admin has the admin's name" only if that's true of `ADMIN_NAME`.
 - There is no password reset. An admin disables that analyst's account and adds another.
