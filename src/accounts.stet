@@ -6,6 +6,7 @@ import server/http { Anyone, NoLimit, Request, Response, SignedIn, Staff }
 import server/members { Member }
 import server/members_sql
 import server/verbs { Verbs }
+import ./access { lowest_admin_role }
 import ./database { accounts }
 
 pub fn add_routes(edit router: http.Router<Text>) {
@@ -21,20 +22,25 @@ pub fn add_routes(edit router: http.Router<Text>) {
   router.change("POST /analysts/:id/enable", enable_analyst)
 }
 
-// An admin can shut out only those with a lower role, so a new one's is above everyone's. A name
-// that's already a member's keeps its role, and stays shut out if it is.
+// A name that's already a member's keeps its role, and stays shut out if it is. The library warns
+// unless that member works and has the role that it's given here, so that's the lowest admin's.
 pub fn add_admin_from_env() {
-  highest = members_sql.list().items.map(member => member.role).max() else 0
-  members.add_admin_from_env_with("ADMIN_NAME", "ADMIN_PASSWORD", accounts, highest + 1, break_tie)
+  members.add_admin_from_env_with(
+    "ADMIN_NAME",
+    "ADMIN_PASSWORD",
+    accounts,
+    lowest_admin_role,
+    rank_highest,
+  )
 }
 
-// Another copy of the service may have added an admin since this one read the roles, and they can't
-// be read again in a transaction. But members are never removed, so the count of them is higher
-// than any role that an earlier start gave.
-fn break_tie(edit tx: Tx, admin: members.NewMember) {
+// An admin can shut out only those with a lower role, so a new one's is above everyone's. The roles
+// can't be read in a transaction. But members are never removed, so the count of them is higher
+// than any role that an earlier start gave, even on another copy of the service.
+fn rank_highest(edit tx: Tx, admin: members.NewMember) {
   count =
     tx.one<Int>("select count(*) from {members_sql.member_names()}") else panic("a count has a row")
-  members.set_role(edit tx, admin.id, max(admin.role, count), members.allowed_by_app(), accounts)
+  members.set_role(edit tx, admin.id, count, members.allowed_by_app(), accounts)
 }
 
 // The library limits wrong guesses itself.

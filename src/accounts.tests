@@ -96,6 +96,24 @@ test "a new admin shuts out the one who left, and a restart doesn't undo that" {
   })
 }
 
+fn start_warns(name: Str) -> Bool {
+  since = checkpoint()
+  restart_with_admin(name)
+  since.was_logged("no working admin has the admin's name")
+}
+
+test "a start warns about the admin's name only if no working admin has it" {
+  with_server(() => {
+    _ = new_analyst("ann")
+    for name in ["admin", "admin", "second", "second", "admin"] { expect not start_warns(name) }
+    expect ask(signed_in("second"), "disable", 0) == 204
+    expect start_warns("admin")
+    expect not start_warns("second")
+    expect ask(signed_in("second"), "enable", 0) == 204
+    expect not start_warns("admin")
+  })
+}
+
 // "ann" is an analyst, "admin" and "elder" may be admins already, and the rest are new.
 type Name = ann | admin | elder | second | third | fourth
 type Starts = List<Name> where it.size <= 5
