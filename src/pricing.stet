@@ -106,6 +106,15 @@ pub fn Curve.time_value<T: Elementary>(self, volatility: T) -> T {
   received - paid
 }
 
+// The price's slope at this volatility, for each point, which is 0.01. The slopes of the formula's
+// two terms can all but cancel, so this is their difference in closed form.
+pub fn Curve.vega_at(self, volatility: F64) -> F64 {
+  if volatility <= min_volatility { return 0.0 }
+  width = volatility * (@years / 2.0).sqrt()
+  near = @log_distance() / (width * 2.0) - width * 0.5
+  @smaller * (@years / tau).sqrt() / 100.0 * (-near * near).exp()
+}
+
 // The formula's two terms, N(d1) * smaller and N(d2) * larger, where N(d) is erfc(-d / √2) / 2.
 fn Curve.expected_legs<T: Elementary>(self, volatility: T) -> (T, T) {
   width = volatility * (@years / 2.0).sqrt()

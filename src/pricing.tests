@@ -25,6 +25,18 @@ test "the sensitivity to volatility is the textbook's vega" {
   expect dual.derivative(volatility => curve.time_value(volatility), 0.2).is_near(37.52403469, 1e-8)
 }
 
+test "vega is what the textbook's price gains for a point of volatility" (market: Market) {
+  (volatility, step) = (market.volatility(), 1e-6)
+  gain = market.textbook_price(volatility + step) - market.textbook_price(volatility - step)
+  vega = Curve.of(market.quoted_at(0.0)).vega_at(volatility)
+  expect vega.is_near(gain / (2.0 * step) * 0.01, 1e-8)
+}
+
+// The slope there is really 0.4 a point, but a price with no time value says nothing of volatility.
+test "vega is 0 at a volatility of 0, even at the money" {
+  expect Curve.of(option(each(Kind.all), 100.0, 100.0, 365)).vega_at(0.0) == 0.0
+}
+
 test "the curve has flattened by the largest volatility, even with one day and a remote strike" {
   curve = Curve.of(option(:call, 1e-100, 1e100, 1))
   expect curve.is_in_range() and curve.time_value(max_volatility) == curve.upper_bound
@@ -50,7 +62,7 @@ test "a curve has a price at the smallest volatility" {
 }
 
 // The prover can't follow `ln` or `erfc`, so this is the only check that they never give NaN here.
-test "a curve that's in range has a finite price at every size of volatility" {
+test "a curve that's in range has a finite price and vega at every size of volatility" {
   sizes = [1e-100, 1.0, (1.0).nextafter(2.0), 1e100]
   (kind, days) = (each(Kind.all), each(1, 365, 2_000_000))
   for spot in sizes {
@@ -59,6 +71,7 @@ test "a curve that's in range has a finite price at every size of volatility" {
       var volatility = 5e-324
       while volatility < 2.0 * max_volatility {
         expect curve.price_at(volatility).is_finite()
+        expect 0.0 <= curve.vega_at(volatility) < F64.infinity()
         volatility *= 2.0
       }
     }
