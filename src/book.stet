@@ -10,7 +10,7 @@ import server/row_ids { Id }
 import ./access { Quotes }
 import ./pricing { Curve }
 import ./solver { Rejection }
-import ./terms { Terms }
+import ./terms { Positive, Submission, Terms }
 
 pub type Status = solved | rejected | unconverged
 pub Status is Json
@@ -107,7 +107,24 @@ fn solution_for(terms: Terms) -> Solution {
   Solution { ..solution, lower_bound: curve.lower_bound, upper_bound: curve.upper_bound }
 }
 
-pub data Quote is Csv, Json, Row { id: Id<Quotes>, terms: Flat<Terms>, solution: Flat<Solution> }
+// A quote is firm if a point of volatility moves its price by a tick or more, so that rounding the
+// price can't have put its volatility far off.
+pub data Firmness is Row { tick: Positive, vega: F64?, firm: Bool }
+pub Firmness is Json { writes_null = true }
+
+fn firmness_for(terms: Terms, volatility: F64?, tick: Positive) -> Firmness {
+  vega = volatility.map(solved => Curve.of(terms).vega_at(solved))
+  Firmness { tick, vega, firm: vega is some(slope) and slope >= tick }
+}
+
+pub data Quote is Csv, Json, Row {
+  id: Id<Quotes>,
+  terms: Flat<Terms>,
+  solution: Flat<Solution>,
+  firmness: Flat<Firmness>,
+}
+
+fn Quote.submission(self) -> Submission { Submission { terms: @terms, tick: @firmness.value.tick } }
 
 // The solution is the one for these very terms, so all that's claimed of `solution_for` is true of
 // the quote. The part that a position's mark depends on is spelled out.
@@ -115,19 +132,36 @@ spec fn is_up_to_date(quote: Quote) -> Bool {
   (terms, solution) = (quote.terms.value, quote.solution.value)
   identical(solution, solution_for(terms))
     and if solution.volatility is some(volatility) { solver.reprices(terms, volatility) }
+    and firmness_fits(terms, solution, quote.firmness.value)
 }
 
-fn solved_quote(id: Id<Quotes>, terms: Terms) -> Quote {
-  claim is_up_to_date(result) and identical(result.terms.value, terms) and result.id == id
+spec fn firmness_fits(terms: Terms, solution: Solution, firmness: Firmness) -> Bool {
+  if solution.volatility is some(volatility) {
+    firmness.vega is some(vega)
+      and identical(vega, Curve.of(terms).vega_at(volatility))
+      and firmness.firm == (vega >= firmness.tick)
+      and if volatility == 0.0 { vega == 0.0 and not firmness.firm }
+  } else {
+    firmness.vega is none and not firmness.firm
+  }
+}
 
-  Quote { id, terms: Flat(terms), solution: Flat(solution_for(terms)) }
+spec fn is_as_sent(quote: Quote, sent: Submission) -> Bool {
+  identical(quote.terms.value, sent.terms.value) and quote.firmness.value.tick == sent.tick
+}
+
+fn solved_quote(id: Id<Quotes>, sent: Submission) -> Quote {
+  claim is_up_to_date(result) and is_as_sent(result, sent) and result.id == id
+
+  solution = solution_for(sent.terms.value)
+  firmness = firmness_for(sent.terms.value, solution.volatility, sent.tick)
+  Quote { id, terms: sent.terms, solution: Flat(solution), firmness: Flat(firmness) }
 }
 
 // Returns the new quotes in the order of `batch`.
-pub fn add_all(edit tx: Tx, caller: SignedIn<Text>, batch: [Terms]) -> List<Quote> {
+pub fn add_all(edit tx: Tx, caller: SignedIn<Text>, batch: [Submission]) -> List<Quote> {
   claim if succeeds {
-    result.size == batch.size
-      and every i, quote in result { identical(quote.terms.value, batch[i]) }
+    result.size == batch.size and every i, quote in result { is_as_sent(quote, batch[i]) }
   }
 
   claim before Tx.insert_all<Quotes, sql.Everyone, Quote>(_, _, items, _) {
@@ -163,8 +197,13 @@ pub fn find(edit tx: Tx, caller: SignedIn<Text>, id: Id<Quotes>) -> Quote {
   error.found(tx.find<Quote>(access.book(caller), id))
 }
 
-// Changes some of a quote's terms, and solves it again.
-pub fn revise(edit tx: Tx, caller: SignedIn<Text>, id: Id<Quotes>, patch: Patch<Terms>) -> Quote {
+// Changes some of a quote's terms or its tick, and solves it again.
+pub fn revise(
+  edit tx: Tx,
+  caller: SignedIn<Text>,
+  id: Id<Quotes>,
+  patch: Patch<Submission>,
+) -> Quote {
   // `save` writes only the fields that differ, so it has to be told what the row really holds.
   claim before Tx.save<Quotes, sql.Everyone, Quote>(_, _, was, now) {
     is_up_to_date(now) and any find returned stored { identical(stored, was) }
@@ -179,7 +218,7 @@ pub fn revise(edit tx: Tx, caller: SignedIn<Text>, id: Id<Quotes>, patch: Patch<
   claim never uses Db.write except [Tx.save]
 
   before = find(edit tx, caller, id)
-  after = solved_quote(id, patch.applied_to(before.terms.value))
+  after = solved_quote(id, patch.applied_to(before.submission()))
   tx.save(access.writable_book(caller), before, after)
   after
 }

@@ -74,12 +74,22 @@ fn Offer.terms(self) -> Terms {
   })
 }
 
+fn expect_textbook_firmness(market: Market, quote: Quote) {
+  firmness = quote.firmness.value
+  expect firmness.firm == (firmness.vega is some(vega) and vega >= firmness.tick)
+  expect (firmness.vega is none) == (quote.solution.value.volatility is none)
+  volatility = quote.solution.value.volatility else return
+  expected = if volatility == 0.0 { 0.0 } else { market.textbook_vega(volatility) }
+  expect firmness.vega is some(vega) and vega.is_near(expected, 1e-12 + 1e-6 * expected)
+}
+
 // Judges a quote by the textbook's formula alone.
 fn Offer.expect_in(self, quote: Quote) {
   (terms, solution) = (quote.terms.value, quote.solution.value)
   expect terms == @terms()
   expect solution.lower_bound is some(lower) and lower.is_near(@market.textbook_price(1e-15), 1e-11)
   expect solution.upper_bound is some(upper) and upper.is_near(@market.textbook_price(1e6), 1e-11)
+  expect_textbook_firmness(@market, quote)
   match @pricing {
     :fair => expect solution.volatility is some(volatility)
       and @market.textbook_price(max(volatility, 1e-15)).is_near(terms.price, 1.1e-9 * terms.price)

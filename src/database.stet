@@ -94,5 +94,19 @@ pub Migrations is db.Schema {
           validate constraint bounds_in_order
         """,
     ).ignorable(),
+    // An earlier build would fix a quote and leave its old vega, so none may start from here on.
+    db.step(
+      "add_quote_firmness",
+      """
+        alter table quote
+          add column tick float8 not null default 0.01,
+          add column vega float8,
+          add column firm boolean not null default false,
+          add constraint vega_goes_with_volatility
+            check ((vega is null) = (volatility is null)) not valid,
+          add constraint firm_fits_the_numbers
+            check (tick > 0 and firm = coalesce(vega >= tick, false)) not valid
+        """,
+    ).block_rollback(),
   ]
 }

@@ -40,6 +40,9 @@ test "the database refuses a row that contradicts itself, whoever writes it" {
       == "only_solved_has_volatility"
     expect refusal("update quote set volatility = 'NaN' where id = 1") == "quote_volatility_check"
     expect refusal("update quote set iterations = 1 where id = 2") == "rejected_before_iterating"
+    expect refusal("update quote set vega = 0 where id = 2") == "vega_goes_with_volatility"
+    expect refusal("update quote set tick = 1 where id = 1") == "firm_fits_the_numbers"
+    expect refusal("update quote set firm = true where id = 2") == "firm_fits_the_numbers"
     expect refusal("update quote set underlying = 'OTHER'") is none
   })
 }

@@ -54,6 +54,59 @@ pub fn call_at(price: F64, underlying: Str = "ACME", expiry: Str = "2028-02-29")
     .finish()
 }
 
+// A quote on ZED, with the day, spot and rate of `call_at`.
+pub fn zed(kind: Str, strike: Int, price: F64, expiry: Str = "2028-02-29") -> Text {
+  call_at(price, "ZED", expiry).replace(`"call","strike":100`, "\"{kind}\",\"strike\":{strike}")
+}
+
+pub fn with_tick(quote: Str, tick: F64) -> Text { quote.replace("}", ",\"tick\":{tick}}") }
+
+// Saves quotes 1 to 7, of which the first four are firm.
+pub fn fill_zed_book(analyst: TestClient) {
+  batch = batch_of([
+    zed("call", 100, 10.4506),
+    zed("put", 80, 2.5604),
+    zed("call", 100, 7.6001, "2027-05-13"),
+    zed("call", 80, 25.4125),
+    zed("call", 200, 0.01),
+    zed("call", 100, 1.045),
+    zed("call", 200, 0.0),
+  ])
+
+  expect analyst.post("/quotes/bulk", batch).status() == 201
+}
+
+// A number to four places, or "null".
+pub fn rounded_at(reply: Reply, path: Str, places: Int = 4) -> Text {
+  reply.json_at(path).to_float().map(number => number.to_fixed(places)) else reply.json_at(path)
+}
+
+// Checks what `fill_zed_book` saved, by each way of reading it.
+pub fn expect_zed_book(analyst: TestClient) {
+  shown = List.filled_by(7, i => {
+    quote = analyst.get("/quotes/{i + 1}")
+    expect quote.json_at("tick") == "0.01"
+    "{rounded_at(quote, "volatility")} {rounded_at(quote, "vega")} {quote.json_at("firm")}"
+  })
+
+  expect shown == [
+    "0.2000 0.3752 true",
+    "0.3000 0.2274 true",
+    "0.4000 0.1765 true",
+    "0.2500 0.1901 true",
+    "0.2122 0.0055 false",
+    "null null false",
+    "0.0000 0.0000 false",
+  ]
+
+  expect listed_ids(analyst, "/quotes", "filter={"firm = true".percent_encode()}") == [1, 2, 3, 4]
+  expect listed_ids(analyst, "/quotes", "sort=-vega") == [1, 2, 4, 3, 5, 7, 6]
+  expect analyst.get("/quotes.csv").body
+    .lines()[0]
+    .replace("\"", "")
+    .ends_with("iterations,tick,vega,firm")
+}
+
 pub fn float_at(reply: Reply, path: Str) -> F64 {
   reply.json_at(path).to_float() else panic("it's a number")
 }

@@ -22,10 +22,12 @@ test "an export has the matching quotes, with every digit of each volatility" {
     [header, rejected, solved] = cells(exported) else panic("there are three lines")
     expect header.join(",")
       == "id,underlying,kind,strike,expiry,quoted_on,spot,rate,dividend_yield,price,"
-        + "status,volatility,reason,lower_bound,upper_bound,iterations"
+        + "status,volatility,reason,lower_bound,upper_bound,iterations,tick,vega,firm"
     expect rejected[..13].join(",")
       == "2,ACME,call,100,2028-02-29,2027-03-01,100,0.05,0,101,rejected,,above_upper_bound"
     expect solved[11] == ann.get("/quotes/1").json_at("volatility")
+    expect solved[16..].join(",") == "0.01,{ann.get("/quotes/1").json_at("vega")},true"
+    expect rejected[16..].join(",") == "0.01,,false"
   })
 }
 

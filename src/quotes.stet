@@ -6,7 +6,7 @@ import server/row_ids { Id }
 import server/verbs { Verbs }
 import ./access { Quotes }
 import ./book { Quote }
-import ./terms { Terms }
+import ./terms { Submission }
 
 pub fn add_routes(edit router: http.Router<Text>) {
   router.change("POST /quotes", add_quote)
@@ -21,14 +21,14 @@ pub fn add_routes(edit router: http.Router<Text>) {
 }
 
 // A quote that can't be solved is saved too, so that a trader can find it and fix it.
-fn add_quote(caller: SignedIn<Text>, edit tx: Tx, new: Terms) -> Created<Quote> {
+fn add_quote(caller: SignedIn<Text>, edit tx: Tx, new: Submission) -> Created<Quote> {
   Created(book.add_all(edit tx, caller, [new])[0])
 }
 
 // At this size the reply is under 1 MiB, so it can be kept for a script that retries.
-type BatchOfTerms = List<Terms> where it.size <= 1000, "must have at most 1000 quotes"
+type Submissions = List<Submission> where it.size <= 1000, "must have at most 1000 quotes"
 
-data Batch is Json { quotes: BatchOfTerms }
+data Batch is Json { quotes: Submissions }
 data SavedBatch is Json { quotes: List<Quote> }
 
 fn add_batch(caller: SignedIn<Text>, edit tx: Tx, batch: Batch) -> Created<SavedBatch> {
@@ -43,7 +43,7 @@ fn fix_quote(
   caller: SignedIn<Text>,
   edit tx: Tx,
   id: Id<Quotes>,
-  patch: http.Patch<Terms>,
+  patch: http.Patch<Submission>,
 ) -> Quote {
   book.revise(edit tx, caller, id, patch)
 }

@@ -1,7 +1,10 @@
 import tasks
 import server/scenarios { anonymous, becomes_true, kill, start }
 import server/test_db
-import ./desk { batch_of, call_at, float_at, new_analyst, with_server }
+import ./desk {
+  batch_of, call_at, expect_zed_book, fill_zed_book, float_at, new_analyst, rounded_at, with_server,
+  with_tick,
+}
 
 with scenarios
 
@@ -20,6 +23,9 @@ test "a malformed quote is refused, with the field at fault" {
     ("strike", `"strike":100`, `"strike":0`),
     ("spot", `"spot":100`, `"spot":-1`),
     ("price", `10.5`, `1e999`),
+    ("tick", `10.5`, `10.5,"tick":0`),
+    ("tick", `10.5`, `10.5,"tick":-0.01`),
+    ("tick", `10.5`, `10.5,"tick":null`),
     ("kind", `"call"`, `"straddle"`),
     ("expiry", `2028-02-29`, `2027-02-29`),
     ("underlying", `"ACME"`, `"ACME "`),
@@ -116,11 +122,53 @@ test "a fix is solved again, and no old volatility or reason survives it" {
   })
 }
 
+test "each quote comes back with its tick, its vega and whether it's firm" {
+  with_server(() => {
+    ann = new_analyst("ann")
+    fill_zed_book(ann)
+    expect_zed_book(ann)
+  })
+}
+
+test "a fix can change the tick, which otherwise stays as it is" {
+  with_server(() => {
+    ann = new_analyst("ann")
+    fill_zed_book(ann)
+    before = ann.get("/quotes/5").body
+    fixed = ann.patch("/quotes/5", `{"tick":0.0001}`)
+    expect fixed.body
+      == before.replace(`"tick":0.01`, `"tick":0.0001`).replace(`"firm":false`, `"firm":true`)
+
+    broken = ann.patch("/quotes/5", `{"price":-1}`)
+    expect broken.json_at("vega") == "null" and broken.json_at("firm") == "false"
+    expect broken.json_at("tick") == "0.0001" and ann.get("/quotes/5").body == broken.body
+    expect rounded_at(ann.patch("/quotes/5", `{"strike":100,"price":10.4506}`), "vega") == "0.3752"
+  })
+}
+
+test "a quote is firm up to a tick that equals its vega" {
+  with_server(() => {
+    ann = new_analyst("ann")
+    vega = float_at(ann.post("/quotes", call_at(10.0)), "vega")
+    for (tick, firm) in [(vega, "true"), (vega.nextafter(1.0), "false")] {
+      expect ann.post("/quotes", with_tick(call_at(10.0), tick)).json_at("firm") == firm
+    }
+  })
+}
+
 test "a client can't set a solution, or save bad terms by a fix" {
   with_server(() => {
     ann = new_analyst("ann")
     saved = ann.post("/quotes", call_at(10.0))
-    for patch in [`{"volatility":0.5}`, `{"status":"solved"}`, `{"strike":0}`, `{"price":null}`] {
+    for patch in [
+      `{"volatility":0.5}`,
+      `{"status":"solved"}`,
+      `{"strike":0}`,
+      `{"price":null}`,
+      `{"vega":1}`,
+      `{"firm":false}`,
+      `{"tick":0}`,
+    ] {
       expect ann.patch("/quotes/1", patch).status() == 400
     }
 
@@ -134,11 +182,13 @@ test "fixes made at once leave the volatility that all of them imply together" {
   with_server(() => {
     ann = new_analyst("ann")
     _ = ann.post("/quotes", call_at(7.0).replace("0.05", "0.01").replace(`"spot":100`, `"spot":95`))
-    patches = [`{"price":10.450583572185565}`, `{"rate":0.05}`, `{"spot":100}`]
+    patches = [`{"price":10.450583572185565}`, `{"rate":0.05}`, `{"spot":100}`, `{"tick":0.37}`]
     statuses =
-      simulate(only: [], () => tasks.map_index(3, i => ann.patch("/quotes/1", patches[i]).status()))
-    expect statuses == [200, 200, 200]
-    expect float_at(ann.get("/quotes/1"), "volatility").is_near(0.2, 1e-9)
+      simulate(only: [], () => tasks.map_index(4, i => ann.patch("/quotes/1", patches[i]).status()))
+    expect statuses == [200, 200, 200, 200]
+    quote = ann.get("/quotes/1")
+    expect float_at(quote, "volatility").is_near(0.2, 1e-9) and quote.json_at("tick") == "0.37"
+    expect rounded_at(quote, "vega") == "0.3752" and quote.json_at("firm") == "true"
   })
 }
 

@@ -105,6 +105,14 @@ pub fn Market.textbook_price(self, volatility: F64) -> F64 {
   }
 }
 
+// For each point of volatility.
+pub fn Market.textbook_vega(self, volatility: F64) -> F64 {
+  (s, k, t) = (100.0, F64(@strike_percent), F64(@days) / 365.0)
+  (r, q) = (F64(@rate_points) / 1e4, F64(@yield_points) / 1e4)
+  d1 = ((s / k).ln() + (r - q + volatility * volatility / 2.0) * t) / (volatility * t.sqrt())
+  s * (-q * t).exp() * (-d1 * d1 / 2.0).exp() / tau.sqrt() * t.sqrt() * 0.01
+}
+
 fn normal(x: F64) -> F64 { (-x / (2.0).sqrt()).erfc() / 2.0 }
 
 // The normal distribution's tail beyond x over its density at x, by Laplace's continued fraction.

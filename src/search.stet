@@ -85,7 +85,7 @@ fn Search.condition(self) -> filters.Filter {
   :all_of(parts)
 }
 
-const optional_fields: List<Text> = ["volatility", "reason", "lower_bound", "upper_bound"]
+const optional_fields: List<Text> = ["volatility", "reason", "lower_bound", "upper_bound", "vega"]
 
 // A quote with no value comes last, whichever way its field is sorted. Asking that of a field that
 // always has a value would keep Postgres from using its index.
@@ -118,6 +118,9 @@ fn quote_table(caller: SignedIn<Text>) -> db_query.Table {
       column("lower_bound", :float),
       column("upper_bound", :float),
       column("iterations", :int),
+      column("tick", :float),
+      column("vega", :float),
+      column("firm", :bool),
     ],
     rule: filters.everything(),
   )

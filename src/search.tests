@@ -56,18 +56,21 @@ fn expect_order(analyst: TestClient, sort: Str, ids: List<Int>) {
 }
 
 // One quote's value in one field. These compare as a rising order should, with null last.
-data Cell is Ordered { is_null: Bool, number: F64, text: Text }
+data Cell is Ordered { is_null: Bool, number: F64, text: Text, is_bool: Bool, is_true: Bool }
 
 fn Cell.of(value: json.Node) -> Cell {
   Cell {
     is_null: not value.has_value(),
     number: value.as_float() else 0.0,
     text: value.as_text() else "",
+    is_bool: value.as_bool() is not none,
+    is_true: value.as_bool() == true,
   }
 }
 
 fn Cell.in_filter(self) -> Text {
   if @is_null { return "null" }
+  if @is_bool { return "{@is_true}" }
   if @text.is_empty() { return "{@number}" }
   if Date.parse(@text) is some(day) { "{day}" } else { json.quote(@text) }
 }
@@ -85,6 +88,9 @@ fn fill_varied_book(analyst: TestClient) {
   ] {
     expect analyst.post("/quotes", json.encode(terms)).status() == 201
   }
+
+  expect analyst.patch("/quotes/7", `{"tick":0.05}`).status() == 200
+  expect analyst.patch("/quotes/3", `{"tick":0.001}`).status() == 200
 }
 
 // The fields are those of a quote's JSON, so one that's added later is tried too.
@@ -114,12 +120,12 @@ test "a filter and a sort order can use any field" {
       }
     }
 
-    expect orders.size == 16
+    expect orders.size == 19
   })
 }
 
-// `field` is a place among a quote's 16.
-data SortKey { field: Int, is_descending: Bool } where 0 <= field < 16
+// `field` is a place among a quote's 19.
+data SortKey { field: Int, is_descending: Bool } where 0 <= field < 19
 type SortKeys = List<SortKey> where it.size <= 2
 
 data Column { field: Text, cells: List<Cell> }

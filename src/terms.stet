@@ -1,4 +1,5 @@
 // What an analyst or a script says about an option quote.
+import format { Flat }
 import json { Json }
 import sql { Row }
 import time { Date }
@@ -47,3 +48,7 @@ pub data Terms is Json, Row {
   dividend_yield: Finite = 0.0,
   price: Finite,
 }
+
+// All that a client sends of a quote. `tick` is the step that its price is rounded to, and has no
+// part in solving it.
+pub data Submission is Json { terms: Flat<Terms>, tick: Positive = 0.01 }
