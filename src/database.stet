@@ -108,5 +108,51 @@ pub Migrations is db.Schema {
             check (tick > 0 and firm = coalesce(vega >= tick, false)) not valid
         """,
     ).block_rollback(),
+    db.step(
+      "create_vega_filled",
+      """
+        create table vega_filled (after_id bigint, last_id bigint);
+        insert into vega_filled values (0, 0)
+        """,
+    ),
+    // This is `Curve.vega_at`, for the quotes that were solved before there was a vega. Postgres
+    // refuses a result that overflows or rounds to 0, so a number that's too small or large to
+    // change the answer is replaced first.
+    db.step(
+      "fill_quote_vega",
+      """
+        with batch as (
+          update vega_filled set after_id = last_id, last_id = (
+            select max(id) from (select id from quote where id > last_id order by id limit 1000) ids)
+          where last_id < (select max(id) from quote) returning after_id, last_id)
+        update quote set (vega, firm) = (
+          select slope, slope >= tick from
+            (select (expiry - quoted_on) / 365::float8 as years) term,
+            lateral (select
+              spot * exp(case when abs(dividend_yield) < 1e-100 then 0 else -dividend_yield * years end)
+                as spot_now,
+              strike * exp(case when abs(rate) < 1e-100 then 0 else -rate * years end) as strike_now,
+              greatest(volatility, 1e-300) * sqrt(years / 2) as width) discounted,
+            lateral (select
+              least(spot_now, strike_now) * sqrt(years / (2 * pi())) / 100 as peak,
+              ln(greatest(spot_now, strike_now) / least(spot_now, strike_now)) / (width * 2)
+                - width * 0.5 as near) curve,
+            lateral (select least(greatest(abs(near), 1e-100), 100) ^ 2 as decay) tail,
+            lateral (select case
+              when volatility <= 1e-300 or decay > 744 + least(ln(peak), 0) then 0
+              else peak * exp(-decay) end as slope) answer)
+        where volatility is not null
+          and id > (select after_id from batch) and id <= (select last_id from batch)
+        """,
+    ).repeat_until_done(),
+    db.step("drop_vega_filled", "drop table vega_filled"),
+    db.step(
+      "validate_quote_firmness",
+      """
+        alter table quote
+          validate constraint vega_goes_with_volatility,
+          validate constraint firm_fits_the_numbers
+        """,
+    ),
   ]
 }

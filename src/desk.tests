@@ -1,6 +1,6 @@
 // Helpers for the tests that run the real server beside an empty database.
 import json
-import sql
+import sql { Sql }
 import server/db { Schema }
 import server/scenarios { Reply, TestClient, anonymous, as_user, start }
 import server/test_db
@@ -9,6 +9,26 @@ import ./main
 
 pub fn with_server(scene: fn()) {
   test_db.run(main.main, database.Migrations.steps, settings: admin_settings("admin"), scene)
+}
+
+// Starts on the quotes of `fill_zed_book`, as the last release without vegas saved them.
+pub fn with_old_zed_book(scene: fn()) {
+  rows: Sql = """
+    insert into quote (
+      underlying, quoted_on, spot, rate, dividend_yield, kind, strike, expiry, price,
+      status, volatility, reason, lower_bound, upper_bound, iterations)
+    select 'ZED', '2027-03-01', 100, 0.05, 0, * from (values
+      ('call', 100, date '2028-02-29', 10.4506, 'solved', 0.2000004377930246, null, 4.877057549928415, 100, 5),
+      ('put', 80, '2028-02-29', 2.5604, 'solved', 0.2999982551480576, null, 0, 76.09835396005712, 7),
+      ('call', 100, '2027-05-13', 7.6001, 'solved', 0.4000004820004479, null, 0.9950166250830175, 100, 4),
+      ('call', 80, '2028-02-29', 25.4125, 'solved', 0.24999936885511065, null, 23.901646039942694, 100, 7),
+      ('call', 200, '2028-02-29', 0.01, 'solved', 0.212241187663148, null, 0, 100, 6),
+      ('call', 100, '2028-02-29', 1.045, 'rejected', null, 'below_discounted_intrinsic_value', 4.877057549928415, 100, 0),
+      ('call', 200, '2028-02-29', 0, 'solved', 0, null, 0, 100, 0)) saved
+    """
+
+  steps = database.Migrations.steps[..10]
+  test_db.run(main.main, steps, settings: admin_settings("admin"), inserts: [rows], scene)
 }
 
 // Leaves rows as an earlier release did, and this one wouldn't.

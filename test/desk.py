@@ -2,6 +2,7 @@
 import contextlib, json, os, subprocess, time, urllib.error, urllib.request
 
 PASSWORD = "the admin marks the book"
+PSQL = ["psql", "-XqAt", "-v", "ON_ERROR_STOP=1", os.environ["DATABASE_URL"]]
 opener = urllib.request.build_opener(urllib.request.ProxyHandler({}))
 
 
@@ -16,6 +17,10 @@ def call(path, token=None, body=None, retry_key=None):
         request.data = json.dumps(body, ensure_ascii=False).encode()
     with opener.open(request, timeout=60) as reply:
         return reply.read().decode("utf-8-sig")
+
+
+def run_sql(statement):
+    return subprocess.check_output(PSQL + ["-c", statement], text=True)
 
 
 def wait_until_ready():

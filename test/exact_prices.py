@@ -1,9 +1,10 @@
 #!/usr/bin/env python3
 """Sends the built service quotes of each kind that's hard for floats, and reprices every volatility
-that it stores to 100 digits. The claims can't do that, since they share the service's formula."""
-import datetime, decimal, json, math, random
+that it stores to 100 digits. The claims can't do that, since they share the service's formula.
+Each vega is checked in the same way, and again after the migration has worked it out for an old book."""
+import csv, datetime, decimal, json, math, random
 from decimal import Decimal
-from desk import call, running_service
+from desk import call, run_sql, running_service
 
 decimal.setcontext(decimal.Context(prec=100, Emin=decimal.MIN_EMIN, Emax=decimal.MAX_EMAX))
 TOLERANCE = Decimal("1e-9")
@@ -33,15 +34,33 @@ def years(quote):
     return Decimal((datetime.date.fromisoformat(quote["expiry"]) - TODAY).days) / 365
 
 
-def exact_price(quote, volatility):
+def present_values(quote):
     spot = Decimal(quote["spot"]) * (-Decimal(quote["dividend_yield"]) * years(quote)).exp()
     strike = Decimal(quote["strike"]) * (-Decimal(quote["rate"]) * years(quote)).exp()
+    return spot, strike
+
+
+def exact_price(quote, volatility):
+    spot, strike = present_values(quote)
     sign = 1 if quote["kind"] == "call" else -1
     if volatility == 0:
         return max(sign * (spot - strike), 0)
     deviation = Decimal(volatility) * years(quote).sqrt()
     d1 = (spot / strike).ln() / deviation + deviation / 2
     return sign * (spot * normal(sign * d1) - strike * normal(sign * (d1 - deviation)))
+
+
+def exact_vega(quote):
+    """Also returns how far off floats may be. The last digit of a present value moves d1, and so the vega.
+    That shows at a minute volatility, or with a discount factor too small to have all its digits."""
+    if quote["volatility"] == 0:
+        return 0, 0
+    spot, strike = present_values(quote)
+    deviation = Decimal(quote["volatility"]) * years(quote).sqrt()
+    d1 = (spot / strike).ln() / deviation + deviation / 2
+    vega = spot * (-d1 * d1 / 2).exp() / ROOT_TAU * years(quote).sqrt() / 100
+    last_digit = Decimal("1e-15") + Decimal("1e-323") * Decimal(quote["spot"]) / spot
+    return vega, vega * (TOLERANCE + last_digit * (1 + abs(d1) / deviation)) + Decimal("1e-322")
 
 
 def between_powers(low, high):
@@ -110,14 +129,37 @@ def vast():
     return fairly_priced(quote, between_powers(0, 1.7) / math.sqrt(years(quote)))
 
 
+def barely_discounted():
+    quote = option(rate=rng.choice([5e-324, -1e-310]), dividend_yield=rng.choice([-5e-324, 1e-200]))
+    return fairly_priced(quote, between_powers(-1.3, 0.5))
+
+
+def on_the_upper_bound():
+    quote = option(kind="call", dividend_yield=0)
+    return quote | {"price": quote["spot"]}
+
+
+def check_firmness(quote, vega, firm):
+    exact, allowance = exact_vega(quote)
+    assert abs(Decimal(vega) - exact) <= allowance, (quote, vega, exact)
+    assert firm == (vega >= 0.01), quote
+
+
+def forget_firmness():
+    """Leaves the database as it was before quotes had a vega."""
+    run_sql("""alter table quote drop column tick, drop column vega, drop column firm;
+        delete from st_step where name ~ 'vega|firmness'""")
+
+
 def misses(quote):
     price = Decimal(quote["price"])
     return abs(exact_price(quote, quote["volatility"]) - price) > TOLERANCE * price
 
 
 with running_service() as token:
-    wrong = {}
-    for draw in [everyday, barely_moving, cents_in_the_money, left_by_a_subtraction, minute, vast]:
+    wrong, book = {}, {}
+    for draw in [everyday, barely_moving, cents_in_the_money, left_by_a_subtraction, minute, vast,
+                 barely_discounted, on_the_upper_bound]:
         batch = {"quotes": [draw() for _ in range(1000)]}
         quotes = json.loads(call("/quotes/bulk", token, batch))["quotes"]
         solved = [quote for quote in quotes if quote["status"] == "solved"]
@@ -125,6 +167,9 @@ with running_service() as token:
         print(f"{draw.__name__}: {len(solved)} solved, of which {len(missed)} miss their price")
         if missed:
             wrong[draw.__name__] = missed[0]
+        for quote in solved:
+            check_firmness(quote, quote["vega"], quote["firm"])
+            book[quote["id"]] = quote
 
         # Giving up isn't a way to pass.
         assert len(solved) >= 100, draw.__name__
@@ -134,3 +179,12 @@ with running_service() as token:
                 assert quote["price"] < max(least, 1e-300 * quote["spot"]), quote
 
     assert not wrong, wrong
+
+forget_firmness()
+with running_service() as token:
+    for row in csv.DictReader(call("/quotes.csv", token).splitlines()):
+        if row["status"] == "solved":
+            check_firmness(book.pop(int(row["id"])), float(row["vega"]), row["firm"] == "true")
+        else:
+            assert (row["vega"], row["firm"]) == ("", "false"), row
+    assert not book

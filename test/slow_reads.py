@@ -2,11 +2,10 @@
 """Has one analyst ask for many slow reads at once, by each route that searches the book, and checks
 that the rest of the team is still served. A lock on the book makes the reads slow. This is a script
 so that the requests land on all of the service's cores."""
-import contextlib, json, os, subprocess, time
+import contextlib, json, subprocess, time
 from concurrent.futures import ThreadPoolExecutor
-from desk import PASSWORD, call, running_service
+from desk import PASSWORD, PSQL, call, run_sql, running_service
 
-PSQL = ["psql", "-XqAt", "-v", "ON_ERROR_STOP=1", os.environ["DATABASE_URL"]]
 AT_ONCE = 40
 
 
@@ -21,7 +20,7 @@ def locked_book():
 def reads_begun():
     query = """select count(*) from pg_locks where not granted and relation = 'quote'::regclass
         and database = (select oid from pg_database where datname = current_database())"""
-    return int(subprocess.check_output(PSQL + ["-c", query]))
+    return int(run_sql(query))
 
 
 def becomes_true(condition):
