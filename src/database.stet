@@ -154,5 +154,13 @@ pub Migrations is db.Schema {
           validate constraint firm_fits_the_numbers
         """,
     ),
+    // The expression says whether a quote is out of the money, as marks.stet words it.
+    db.step(
+      "index_firm_quote",
+      """
+        create index concurrently if not exists firm_quote_by_place
+          on quote (underlying, quoted_on, expiry, strike, ((kind = 'put') = (strike < spot)), id) where firm
+        """,
+    ),
   ]
 }

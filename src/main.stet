@@ -3,7 +3,8 @@
 //
 // A quote's terms (terms.stet) give a price curve (pricing.stet), which solver.stet searches.
 // book.stet saves the result, access.stet says who reaches which rows, and database.stet has the
-// tables. turns.stet shares the database out among analysts, and the other modules are routes.
+// tables. surface.stet finds a position's volatility from the quotes around it. turns.stet shares
+// the database out among analysts, and the other modules are routes.
 // NOTES.md lists the rules that must always hold.
 
 import cores
@@ -23,6 +24,7 @@ import ./accounts
 import ./book
 import ./database
 import ./export
+import ./marks
 import ./quotes
 import ./saved_filters
 import ./script_keys
@@ -52,6 +54,7 @@ fn add_routes(edit router: http.Router<Text>) {
   search.add_routes(edit router)
   export.add_routes(edit router)
   saved_filters.add_routes(edit router)
+  marks.add_routes(edit router)
   router.health("/healthz", () => true)
 }
 

@@ -13,6 +13,12 @@ fn set_up_analyst(name: Str) -> Customer {
   _ = analyst.post("/quotes", call_at(10.0))
   _ = script.post("/quotes/bulk", batch_of([call_at(11.0)]))
   for path in ["/quotes", "/quotes.csv"] { _ = analyst.get("{path}?filter=price%3E1&sort=-price") }
+  _ = analyst.post(
+    "/marks",
+    `{"on":"2027-03-01","positions":[`
+      + call_at(1.0).replace(`"quoted_on":"2027-03-01",`, "").replace("price", "quantity")
+      + "]}",
+  )
   skew = json.object().put("name", "{name} skew").put("filter", "price > 1").put("sort", "strike")
   _ = analyst.post("/filters", skew.finish())
   id = analyst.post("/filters", json.object().put("name", "{name} rates").finish()).int_at("id")
@@ -34,6 +40,7 @@ test "analysts share the book and nothing else, and strangers reach nothing" {
   access_test.run(with_server, set_up_analyst, [
     :shared("/quotes/*"),
     :shared("/quotes.csv"),
+    :shared("/marks"),
     :shared_reply("GET /filters/:id/quotes"),
     :shared_reply("GET /filters/:id/quotes.csv"),
   ])

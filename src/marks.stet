@@ -1,0 +1,140 @@
+// Marking positions from the firm quotes of one day.
+import json { Json }
+import sql { Row }
+import server/db
+import server/http { Request, SignedIn }
+import server/verbs { Verbs }
+import ./access
+import ./pricing { Curve }
+import ./search { refuse_other_parameters }
+import ./surface { Point }
+import ./terms { Day, Finite, Kind, Positive, Symbol, Terms }
+import ./turns
+
+pub fn add_routes(edit router: http.Router<Text>) {
+  router.with(http.Options { max_body: 1 << 20 }, group => group.read("POST /marks", mark_all))
+}
+
+type Quantity = F64 where -1e12 <= it <= 1e12, "must be from -1e12 to 1e12"
+
+data Position is Json {
+  underlying: Symbol,
+  kind: Kind,
+  strike: Positive,
+  expiry: Day,
+  spot: Positive,
+  rate: Finite,
+  dividend_yield: Finite = 0.0,
+  quantity: Quantity,
+}
+
+// A price curve doesn't depend on the quoted price.
+fn Position.terms_on(self, on: Day) -> Terms {
+  Terms {
+    underlying: @underlying,
+    kind: @kind,
+    strike: @strike,
+    expiry: @expiry,
+    quoted_on: on,
+    spot: @spot,
+    rate: @rate,
+    dividend_yield: @dividend_yield,
+    price: 0.0,
+  }
+}
+
+type Positions = List<Position> where it.size <= 1000, "must have at most 1000 positions"
+data Portfolio is Json { on: Day, positions: Positions }
+
+// Why a position isn't marked.
+type Reason = expired | out_of_range | no_firm_quotes
+
+data Mark {
+  volatility: F64? = none,
+  price: F64? = none,
+  value: F64? = none,
+  quotes: List<Int> = [],
+  extrapolated: Bool = false,
+  reason: Reason? = none,
+}
+
+Mark is Json { writes_null = true }
+
+data Marks { marks: List<Mark>, total: F64? }
+Marks is Json { writes_null = true }
+
+fn mark_all(caller: SignedIn<Text>, request: Request, portfolio: Portfolio) -> Marks {
+  refuse_other_parameters(request, [])
+  around = turns.take_turn(caller.id, :search, () => quotes_around(caller, portfolio))
+  marks = List.filled_by(
+    portfolio.positions.size,
+    i => mark(portfolio.positions[i], portfolio.on, around[i]),
+  )
+  Marks { marks, total: total_of(marks) }
+}
+
+data Neighbor is Row { place: Int, point: Point }
+
+// For each position, the firm quotes of its underlying and day that are nearest to it: an expiry on
+// each side, and at each of those a strike on each side. Each is one look in `firm_quote_by_place`,
+// however large the book is, and they're all in one statement, which sees the book at one moment.
+fn quotes_around(caller: SignedIn<Text>, portfolio: Portfolio) -> List<List<Point>> {
+  (on, positions) = (portfolio.on, portfolio.positions)
+  firm = access.book(caller).where("firm and quoted_on = {on}")
+  neighbors = db.all<Neighbor>("""
+    select held.place, best.id, term.expiry - {on}::date as days, smile.strike, best.volatility
+    from unnest(
+        {positions.map(position => position.underlying)}::text[],
+        {positions.map(position => position.expiry)}::date[],
+        {positions.map(position => position.strike)}::float8[])
+      with ordinality held (underlying, expiry, strike, place),
+    lateral (
+      (select quote.expiry from {firm}
+        where quote.underlying = held.underlying and quote.expiry <= held.expiry
+        order by quote.expiry desc, quote.strike desc limit 1)
+      union
+      (select quote.expiry from {firm}
+        where quote.underlying = held.underlying and quote.expiry >= held.expiry
+        order by quote.expiry, quote.strike limit 1)) term,
+    lateral (
+      (select quote.strike from {firm}
+        where quote.underlying = held.underlying and quote.expiry = term.expiry and quote.strike <= held.strike
+        order by quote.strike desc limit 1)
+      union
+      (select quote.strike from {firm}
+        where quote.underlying = held.underlying and quote.expiry = term.expiry and quote.strike >= held.strike
+        order by quote.strike limit 1)) smile,
+    -- Of those at one place, a quote that's out of the money counts first, and then the latest.
+    lateral (select quote.id, quote.volatility from {firm}
+      where quote.underlying = held.underlying and quote.expiry = term.expiry and quote.strike = smile.strike
+      order by (quote.kind = 'put') = (quote.strike < quote.spot) desc, quote.id desc limit 1) best
+    where best.volatility is not null
+    """)
+
+  var around = List.filled(positions.size, List<Point>())
+  for neighbor in neighbors { around[neighbor.place - 1].push(neighbor.point) }
+  around
+}
+
+fn mark(position: Position, on: Day, around: [Point]) -> Mark {
+  days = position.expiry.day_number() - on.day_number()
+  if days <= 0 { return Mark { reason: :expired } }
+  curve = Curve.of(position.terms_on(on))
+  if not curve.is_in_range() { return Mark { reason: :out_of_range } }
+  found = surface.estimate(around, days, position.strike)
+    else return Mark { reason: :no_firm_quotes }
+  price = curve.price_at(found.volatility)
+  Mark {
+    volatility: found.volatility,
+    price,
+    value: price * position.quantity,
+    quotes: found.used.map(point => point.id).sorted(),
+    extrapolated: found.is_extrapolated,
+  }
+}
+
+fn total_of(marks: [Mark]) -> F64? {
+  var total = 0.0
+  for each_mark in marks { total += try each_mark.value }
+  total
+}
