@@ -1,8 +1,13 @@
+import json
+import random
+import tasks
+import time { Date }
 import server/scenarios { Reply, TestClient, anonymous }
 import ./desk {
-  fill_zed_book, listed_ids, new_analyst, new_script, rounded_at, with_old_zed_book, with_server,
-  zed,
+  batch_of, float_at, with_tick, fill_zed_book, listed_ids, new_analyst, new_script, rounded_at,
+  with_old_zed_book, with_server, zed,
 }
+import ./samples { Market, option }
 
 with scenarios
 
@@ -175,5 +180,214 @@ test "a script's key can't ask for marks" {
   with_zed_book(ann => {
     expect ask(new_script(ann).0, [held()]).status() == 401
     expect ask(anonymous(), [held()]).status() == 401
+  })
+}
+
+// There are few places, so that quotes often share one, and positions fall on, between and beyond.
+type Step = Int where 0 <= it <= 6
+
+data Place {
+  kind: Kind,
+  strike_step: Step,
+  expiry_step: Step,
+  spot_step: Step,
+  is_other_name: Bool,
+}
+
+type Flaw = sound | coarse_tick | bad_price | other_day
+type Percent = Int where 20 <= it <= 90
+data Offer { place: Place, volatility_percent: Percent, flaw: Flaw }
+type Offers = List<Offer> where it.size <= 60
+
+fn Place.terms(self) -> Terms {
+  (spot, strike) = (F64(70 + 10 * @spot_step), F64(70 + 10 * @strike_step))
+  terms = option(@kind, spot, strike, 100 + 45 * @expiry_step, 0.05, 0.02)
+  if @is_other_name { Terms { ..terms, underlying: "BOLT" } } else { terms }
+}
+
+fn Offer.submission(self) -> Text {
+  var terms = @place.terms()
+  if @flaw is :other_day { terms.quoted_on = Date { year: 2027, month: 3, day: 2 } }
+  terms.price = if @flaw is :bad_price {
+    -1.0
+  } else {
+    Curve.of(terms).price_at(F64(@volatility_percent) / 100.0)
+  }
+
+  with_tick(json.encode(terms), if @flaw is :coarse_tick { 5.0 } else { 0.01 })
+}
+
+fn position_of(terms: Terms) -> Text {
+  json.encode(Terms { ..copy terms, price: -3.0 })
+    .replace(`"quoted_on":"2027-03-01",`, "")
+    .replace("price", "quantity")
+}
+
+// From here to `plain_mark` are README.md's three steps as they're worded, over the whole book.
+data Plain { volatility: F64, ids: List<Int>, is_extrapolated: Bool }
+data Firm { id: Int, terms: Terms, volatility: F64 }
+
+fn Firm.days(self) -> Int { @terms.expiry.day_number() - @terms.quoted_on.day_number() }
+
+fn Firm.is_out_of_the_money(self) -> Bool {
+  match @terms.kind {
+    :put => @terms.strike < @terms.spot
+    :call => @terms.strike >= @terms.spot
+  }
+}
+
+fn Firm.counts_among(self, quotes: [Firm]) -> Bool {
+  rivals = quotes.filter(other => other.days() == @days() and other.terms.strike == @terms.strike)
+  preferred = rivals.filter(other => other.is_out_of_the_money())
+  (if preferred.is_empty() { rivals } else { preferred }).map(other => other.id).max() == @id
+}
+
+fn plain_at_expiry(quotes: [Firm], days: Int, strike: F64) -> Plain {
+  row = quotes.filter(quote => quote.days() == days).sorted_by(quote => quote.terms.strike)
+  for i, quote in row {
+    if quote.terms.strike < strike { continue }
+    if quote.terms.strike == strike or i == 0 {
+      return Plain {
+        volatility: quote.volatility,
+        ids: [quote.id],
+        is_extrapolated: quote.terms.strike != strike,
+      }
+    }
+
+    below = row[i - 1]
+    slope = (quote.volatility - below.volatility) / (quote.terms.strike - below.terms.strike)
+    volatility = below.volatility + slope * (strike - below.terms.strike)
+    return Plain { volatility, ids: [below.id, quote.id], is_extrapolated: false }
+  }
+
+  last = row[row.size - 1]
+  Plain { volatility: last.volatility, ids: [last.id], is_extrapolated: true }
+}
+
+fn plain_mark(firm: [Firm], position: Terms) -> Plain? {
+  own = firm.filter(
+    quote => quote.terms.underlying == position.underlying
+      and quote.terms.quoted_on == position.quoted_on
+  )
+  quotes = own.filter(quote => quote.counts_among(own))
+  expiries = quotes.map(quote => quote.days()).sorted()
+  (days, strike) = (position.expiry.day_number() - position.quoted_on.day_number(), position.strike)
+  if expiries.has(days) { return plain_at_expiry(quotes, days, strike) }
+  (first, last) = (try expiries.first(), try expiries.last())
+  if not (first < days < last) {
+    return Plain {
+      ..plain_at_expiry(quotes, days.clamp(first, last), strike),
+      is_extrapolated: true,
+    }
+  }
+
+  next = try expiries.find_where(expiry => expiry > days)
+  (from, to) = (expiries[next - 1], expiries[next])
+  (a, b) = (plain_at_expiry(quotes, from, strike), plain_at_expiry(quotes, to, strike))
+  (start, end) = (a.volatility.powi(2) * F64(from), b.volatility.powi(2) * F64(to))
+  variance = start + (end - start) * F64(days - from) / F64(to - from)
+  Plain {
+    volatility: (variance / F64(days)).sqrt(),
+    ids: a.ids + b.ids,
+    is_extrapolated: a.is_extrapolated or b.is_extrapolated,
+  }
+}
+
+fn every_place() -> List<Place> {
+  List.filled_by(98, i => Place {
+    kind: if i % 3 == 0 { :put } else { :call },
+    strike_step: i % 7,
+    expiry_step: i / 7 % 7,
+    spot_step: 3,
+    is_other_name: i >= 49,
+  })
+}
+
+fn expect_plain_marks(offers: [Offer]) {
+  with_server(() => {
+    ann = new_analyst("ann")
+    saved = ann.post("/quotes/bulk", batch_of(offers.map(offer => offer.submission())))
+    var firm = List<Firm>()
+    for i in 0..offers.size {
+      if saved.json_at("quotes.{i}.firm") == "false" { continue }
+      terms = json.decode<Terms>(saved.json_at("quotes.{i}"))
+      firm.push(Firm { id: i + 1, terms, volatility: float_at(saved, "quotes.{i}.volatility") })
+    }
+
+    places = every_place()
+    marks = json.decode<Marks>(ask(ann, places.map(place => position_of(place.terms()))).body).marks
+    for i, place in places {
+      (given, terms) = (marks[i], place.terms())
+      expected = plain_mark(firm, terms) else {
+        expect given.reason == :no_firm_quotes
+        continue
+      }
+
+      volatility = given.volatility else panic("it's marked")
+      expect volatility.is_near(expected.volatility, 1e-13)
+      expect given.quotes == expected.ids.sorted()
+        and given.extrapolated == expected.is_extrapolated
+
+      market = Market {
+        kind: place.kind,
+        strike_percent: 70 + 10 * place.strike_step,
+        days: 100 + 45 * place.expiry_step,
+        rate_points: 500,
+        yield_points: 200,
+        volatility_percent: 1,
+      }
+
+      expect given.price is some(each_one)
+        and each_one.is_near(market.textbook_price(volatility), 1e-11)
+        and given.value == each_one * -3.0
+    }
+  })
+}
+
+test "marks agree with the three steps taken plainly, on any book" (offers: Offers) {
+  set_time_limit(5m)
+  expect_plain_marks(offers)
+}
+
+test "marks agree with the three steps taken plainly, on a book where most places have rivals" {
+  set_time_limit(2m)
+  var rng = random.new(each(1, 2, 3))
+  expect_plain_marks(List.filled_by(200, _ => Offer {
+    place: Place {
+      kind: Kind.all[rng.below(2)],
+      strike_step: 1 + rng.below(5),
+      expiry_step: 1 + 2 * rng.below(3),
+      spot_step: 2 + rng.below(3),
+      is_other_name: rng.below(4) == 0,
+    },
+    volatility_percent: 20 + rng.below(70),
+    flaw: Flaw.all[rng.below(4)],
+  }))
+}
+
+// Each batch replaces the quotes of two underlyings at two expiries, so a reply that mixed two
+// moments would name quotes of two batches.
+test "a reply sees the book at one moment, while quotes are being saved" {
+  set_time_limit(5m)
+  with_server(() => {
+    (ann, bo) = (new_analyst("ann"), new_analyst("bo"))
+    zeds = [zed("call", 100, 7.6001, "2027-05-13"), zed("call", 100, 10.4506)]
+    batch = batch_of(zeds + zeds.map(quote => quote.replace("ZED", "BOLT")))
+    _ = bo.post("/quotes/bulk", batch)
+    position = held([("expiry", `"2027-10-06"`)])
+    replies = simulate(only: [], () => tasks.map_index(6, i => {
+      if i % 2 == 0 {
+        bo.post("/quotes/bulk", batch)
+      } else {
+        ask(ann, [position, position.replace("ZED", "BOLT")])
+      }
+    }))
+
+    for i in 1..6 by 2 {
+      expect replies[i - 1].status() == 201
+      first = replies[i].int_at("marks.0.quotes.0")
+      expect first % 4 == 1 and shown(replies[i], 0) == "0.2449 from [{first},{first + 1}]"
+      expect shown(replies[i], 1) == "0.2449 from [{first + 2},{first + 3}]"
+    }
   })
 }
