@@ -14,7 +14,7 @@ def call(path, token=None, body=None, retry_key=None):
         request.add_header("idempotency-key", retry_key)
     if body is not None:
         request.add_header("content-type", "application/json")
-        request.data = json.dumps(body, ensure_ascii=False).encode()
+        request.data = body if isinstance(body, bytes) else json.dumps(body, ensure_ascii=False).encode()
     with opener.open(request, timeout=60) as reply:
         return reply.read().decode("utf-8-sig")
 

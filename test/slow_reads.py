@@ -7,6 +7,7 @@ from concurrent.futures import ThreadPoolExecutor
 from desk import PASSWORD, PSQL, call, run_sql, running_service
 
 AT_ONCE = 40
+POSITION = dict(underlying="ZED", kind="call", strike=100, expiry="2028-02-29", spot=100, rate=0, quantity=1)
 
 
 @contextlib.contextmanager
@@ -41,6 +42,8 @@ def new_analyst(admin, name):
 
 def read(route, analyst):
     token, filter_id = analyst
+    if route == "/marks":
+        return call(route, token, {"on": "2027-03-01", "positions": [POSITION]})
     return call(route.replace(":id", str(filter_id)), token)
 
 
@@ -64,7 +67,17 @@ def serves_others(route, ann, bo):
     return is_served
 
 
+def reads_begun_by(routes, analyst):
+    with ThreadPoolExecutor(AT_ONCE) as pool, locked_book():
+        for route in routes * 4:
+            pool.submit(read, route, analyst)
+        assert becomes_true(lambda: reads_begun() >= 4)
+        time.sleep(1)
+        return reads_begun()
+
+
 with running_service() as admin:
     ann, bo = new_analyst(admin, "ann"), new_analyst(admin, "bo")
-    routes = ["/quotes", "/quotes.csv", "/filters/:id/quotes", "/filters/:id/quotes.csv"]
+    routes = ["/quotes", "/quotes.csv", "/filters/:id/quotes", "/filters/:id/quotes.csv", "/marks"]
     assert all([serves_others(route, ann, bo) for route in routes])
+    assert reads_begun_by(["/quotes", "/marks"], ann) == 4, "marks count among an analyst's searches"
