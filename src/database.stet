@@ -123,7 +123,7 @@ pub Migrations is db.Schema {
       """
         with batch as (
           update vega_filled set after_id = last_id, last_id = (
-            select max(id) from (select id from quote where id > last_id order by id limit 1000) ids)
+            select max(id) from (select id from quote where id > last_id order by id limit 5000) ids)
           where last_id < (select max(id) from quote) returning after_id, last_id)
         update quote set (vega, firm) = (
           select slope, slope >= tick from
