@@ -7,6 +7,7 @@ import server/verbs { Verbs }
 import ./access
 import ./pricing { Curve }
 import ./search { refuse_other_parameters }
+import ./solver
 import ./surface { Point }
 import ./terms { Day, Finite, Kind, Positive, Symbol, Terms }
 import ./turns
@@ -117,6 +118,37 @@ fn quotes_around(caller: SignedIn<Text>, portfolio: Portfolio) -> List<List<Poin
 }
 
 fn mark(position: Position, on: Day, around: [Point]) -> Mark {
+  spec terms = position.terms_on(on)
+  claim (result.reason == :expired) == solver.has_expired(terms)
+  claim (result.reason == :out_of_range) == solver.is_out_of_range(terms)
+  claim (result.reason is none) == (solver.has_bounds(terms) and not around.is_empty())
+  claim (result.reason is none) == (result.volatility is not none)
+  claim if result.volatility is some(volatility) {
+    result.price is some(price)
+      and identical(price, Curve.of(terms).price_at(volatility))
+      and result.value is some(value)
+      and identical(value, price * position.quantity)
+  } else {
+    result.price is none
+      and result.value is none
+      and result.quotes.is_empty()
+      and not result.extrapolated
+  }
+
+  // Whatever the steps are, a mark is backed by the quotes that it names.
+  claim every id in result.quotes {
+    any point in around { point.id == id }
+  }
+
+  claim if result.volatility is some(volatility) {
+    (any point in around {
+      result.quotes.has(point.id) and point.volatility <= volatility
+    })
+      and (any point in around {
+        result.quotes.has(point.id) and point.volatility >= volatility
+      })
+  }
+
   days = position.expiry.day_number() - on.day_number()
   if days <= 0 { return Mark { reason: :expired } }
   curve = Curve.of(position.terms_on(on))
@@ -134,6 +166,8 @@ fn mark(position: Position, on: Day, around: [Point]) -> Mark {
 }
 
 fn total_of(marks: [Mark]) -> F64? {
+  claim (result is none) == any each_mark in marks { each_mark.value is none }
+
   var total = 0.0
   for each_mark in marks { total += try each_mark.value }
   total
