@@ -48,8 +48,10 @@ None.
 - A quote is solved as of `quoted_on`, and stays as it is when its expiry passes.
 - A `tick` never changes a quote's status or volatility, and the price needn't be a multiple of it. A null one gets
   400, and a fix that leaves it out keeps it.
+- Once a database has vegas, a release from before them refuses to start on it, since its fixes would leave them stale.
 - A position's `quantity` may be a fraction or 0. One of 0 that can't be marked still makes `total` null.
 - A position that's `expired` or `out_of_range` is told so, whether or not there are firm quotes.
+- A mark's price is never negative, even by a rounding error.
 - A mark goes by strike alone, so neither the position's `kind` nor its `spot` changes which quotes it uses.
 - An underlying has 1 to 64 characters, and a search or a position matches it exactly, including its case.
 - An underlying can't begin or end with Unicode white space, U+200B or U+FEFF, in a quote, a fix, a position, a

@@ -125,7 +125,7 @@ fn mark(position: Position, on: Day, around: [Point]) -> Mark {
   claim (result.reason is none) == (result.volatility is not none)
   claim if result.volatility is some(volatility) {
     result.price is some(price)
-      and identical(price, Curve.of(terms).price_at(volatility))
+      and identical(price, max(Curve.of(terms).price_at(volatility), 0.0))
       and result.value is some(value)
       and identical(value, price * position.quantity)
   } else {
@@ -155,7 +155,9 @@ fn mark(position: Position, on: Day, around: [Point]) -> Mark {
   if not curve.is_in_range() { return Mark { reason: :out_of_range } }
   found = surface.estimate(around, days, position.strike)
     else return Mark { reason: :no_firm_quotes }
-  price = curve.price_at(found.volatility)
+
+  // Rounding can leave an option that's all but worthless a last digit or so under 0.
+  price = max(curve.price_at(found.volatility), 0.0)
   Mark {
     volatility: found.volatility,
     price,
