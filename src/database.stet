@@ -108,11 +108,14 @@ pub Migrations is db.Schema {
             check (tick > 0 and firm = coalesce(vega >= tick, false)) not valid
         """,
     ).block_rollback(),
+    // Unless Postgres knows that this has one row, it can spend longer compiling each batch than
+    // running it.
     db.step(
       "create_vega_filled",
       """
         create table vega_filled (after_id bigint, last_id bigint);
-        insert into vega_filled values (0, 0)
+        insert into vega_filled values (0, 0);
+        analyze vega_filled
         """,
     ),
     // This is `Curve.vega_at`, for the quotes that were solved before there was a vega. Postgres
@@ -123,7 +126,7 @@ pub Migrations is db.Schema {
       """
         with batch as (
           update vega_filled set after_id = last_id, last_id = (
-            select max(id) from (select id from quote where id > last_id order by id limit 5000) ids)
+            select max(id) from (select id from quote where id > last_id order by id limit 1000) ids)
           where last_id < (select max(id) from quote) returning after_id, last_id)
         update quote set (vega, firm) = (
           select slope, slope >= tick from
