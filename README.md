@@ -1,8 +1,9 @@
 # Implied Volatility Desk
 
 An HTTP service that keeps a risk team's option quotes in Postgres, and solves each for its implied
-volatility. Options are European, under Black-Scholes-Merton. The search is Newton's method inside a
-bracket. **The tolerance is 1e-9 of the quoted price, and the limit is 100 iterations.**
+volatility. It marks positions from the quotes that can be trusted. Options are European, under
+Black-Scholes-Merton. The search is Newton's method inside a bracket.
+**The tolerance is 1e-9 of the quoted price, and the limit is 100 iterations.**
 
 ## Running it
 
@@ -25,6 +26,53 @@ TLS, and list its names in `HOSTS`.
     desk /filters --json '{"name": "Stale", "filter": "quoted_on < 2027-03-02", "sort": "-volatility"}'
     desk /filters/1/quotes
 
+## Marking positions
+
+Save the day's quotes, see which are firm, and send the positions. This goes on from the commands above.
+
+    zed='"underlying": "ZED", "expiry": "2028-02-29", "spot": 100, "rate": 0.05'
+    quote="$zed"', "quoted_on": "2027-03-01"'
+    desk /quotes/bulk --json '{"quotes": [
+      {'"$quote"', "kind": "call", "strike": 100, "price": 10.4506, "tick": 0.0001},
+      {'"$quote"', "kind": "put", "strike": 80, "price": 2.5604, "tick": 0.0001},
+      {'"$quote"', "kind": "call", "strike": 200, "price": 0.01}]}'     # quotes 2, 3 and 4
+    desk '/quotes?underlying=ZED&filter=firm%3Dtrue'                    # 2 and 3
+
+    desk /marks --json '{"on": "2027-03-01", "positions": [
+      {'"$zed"', "kind": "call", "strike": 100, "quantity": 10},
+      {'"$zed"', "kind": "put", "strike": 90, "quantity": -5}]}'
+
+Nothing is saved. With its numbers rounded, the reply is:
+
+    {"marks": [
+      {"volatility": 0.2, "price": 10.4506, "value": 104.506, "quotes": [2], "extrapolated": false, "reason": null},
+      {"volatility": 0.25, "price": 3.7514, "value": -18.757, "quotes": [2, 3], "extrapolated": false, "reason": null}],
+     "total": 85.749}
+
+A position may also have a `dividend_yield`, and its `quantity` is from -1e12 to 1e12. Its volatility comes
+only from the firm quotes of its underlying whose `quoted_on` is `on`:
+
+1. Of those that share an expiry and strike, one counts. It's out of the money if any is, which means a put
+   struck below its own spot, or a call at or above. After that, the highest id wins.
+2. At one expiry, the quote at the position's strike is used. Otherwise the volatility goes linearly by strike
+   between the nearest below and above. Beyond them all, it's the nearest one's.
+3. The position's own expiry is used if it has such quotes. Otherwise step 2 is applied to the nearest earlier
+   and later ones, and total variance (volatility squared, times days to expiry) goes linearly by days between
+   them. Beyond them all, the volatility is the nearest one's.
+
+`price` is at that volatility, on the position's own terms as of `on`, and `value` is price times quantity.
+`quotes` has the ids that were used, and `extrapolated` is true if step 2 or 3 went beyond them all.
+
+A position that can't be marked has null numbers, no quotes and a `reason`. That's `expired` or `out_of_range`,
+as for a quote, or else `no_firm_quotes`. The others are still marked, but `total` is null.
+
+## Upgrading from a release without `vega`
+
+Stop the old copies of the service, and then start this one. It works out the vega of each saved quote before
+it serves, which takes about a minute for a million, and gives each a `tick` of 0.01. The old release can't
+start on that database again. A copy that's left running can't save a solved quote, and a fix through it
+would leave that quote's old vega.
+
 ## Handing over to a new admin
 
 1. Restart with a new `ADMIN_NAME` and `ADMIN_PASSWORD`. The name must be one that no admin or analyst has,
@@ -43,6 +91,18 @@ A quote has the fields above, and may have a `dividend_yield`. `kind` is `call` 
 volatilities are yearly fractions, compounding is continuous, and a year is 365 days. Every well-formed
 quote is saved, and comes back with its `id`, `status`, `volatility`, `reason`, `lower_bound`,
 `upper_bound` and `iterations`. Only a solved one has a volatility.
+
+A rounded price may say little about volatility, so each quote also has these three, which are an export's
+last columns:
+
+| Field | Meaning |
+|-|-|
+| `tick` | The step that its price is rounded to, above 0. Send it with the quote, or in a fix |
+| `vega` | The price's slope at its volatility, per point (0.01). It's 0 at a volatility of 0, and null without one |
+| `firm` | Whether `vega` is at least `tick`. Only firm quotes are used for marks |
+
+**`tick` is a guess unless it's given.** It's then 0.01, however many digits the price has. If the price was
+really rounded to 0.05, the quote may be called firm when it shouldn't be, and if to 0.0001, a good one may be left out.
 
 An `underlying` can't begin or end with any kind of space, such as a no-break one. If an earlier release
 saved one that does, `PATCH` the quote with the right name.
@@ -70,6 +130,7 @@ saved one that does, `PATCH` the quote with the right name.
 | `POST /quotes/bulk` | The same for `{"quotes": […]}`, up to 1,000 and 1 MiB. The only route that takes a key |
 | `GET`, `PATCH`, `DELETE /quotes/:id` | Shows a quote, fixes it and solves it again, or deletes it |
 | `GET /quotes`, `GET /quotes.csv` | Lists or exports the quotes that match a search |
+| `POST /marks` | Marks up to 1,000 positions, in 1 MiB. It counts as one of your searches |
 | `POST /filters` | Saves a search under a `name` |
 | `GET /filters`, `DELETE /filters/:id` | Lists or deletes your saved filters |
 | `GET /filters/:id/quotes`, `…/quotes.csv` | Lists or exports a saved filter's matches |
@@ -90,7 +151,7 @@ own that's empty counts as left out.
 | `GET /quotes` | `underlying`, `expiry`, `status`, `filter`, `sort`, `limit`, `after` |
 | `GET /quotes.csv` | The first five of those |
 | `GET /filters/:id/quotes` | `limit`, `after` |
-| `GET /filters/:id/quotes.csv` | None |
+| `GET /filters/:id/quotes.csv`, `POST /marks` | None |
 
 An export is for spreadsheets, so an underlying that one would alter or run, such as `0700`, `TRUE` or `=X`,
 is written with a `'` in front. A program should read the JSON list, `GET /quotes`, which has names as they are.
@@ -116,8 +177,18 @@ These are proved of every quote's solution, in terms of the prices and bounds th
 These are proved of the book:
 - Every quote that the service hands to the database, new or fixed, has the solution of its own terms, so
   all of the above is true of it. A batch is one insert, with the terms that were given, in their order.
+- Each of those quotes has the `vega` that the service's formula gives for its own terms and volatility. That's 0
+  at a volatility of 0, and null without one. It's `firm` exactly when that is at least its `tick`.
 - Only `add_all`, `revise` and `remove` in src/book.stet are given the book to write to. That rests on
   src/access.stet giving everything else a read-only view. `add_all` inserts once, and `revise` saves once.
+
+These are proved of each mark, given the quotes that were found for it. Finding them is only tested.
+- It names only those quotes, and its volatility is never below the lowest or above the highest that it names.
+  The code holds each weighted mean within its two ends, so this doesn't show that the weights are right.
+- It's `expired` or `out_of_range` exactly when a quote would be, and is otherwise marked if any quote was found.
+- Its price is the service's price at that volatility on the position's terms, or 0 if rounding took that below 0.
+  Its value is price times quantity. An unmarked one has no numbers and no quotes, and isn't extrapolated.
+- The sum of the values is null exactly when one is missing.
 
 The proofs stop at the database library. They trust it and Postgres to store what they're handed, and to
 keep transactions apart. They don't read SQL, so that `remove` only deletes is tested. Nor do they cover a
@@ -126,15 +197,22 @@ migration or another program.
 These are checked by the database at each write, whoever makes it:
 - Only a solved row has a volatility, only an unsolved one has a reason, and a rejected one has no iterations.
 - A row's bounds are in order, and its reason is the one that its dates, price and bounds call for.
+- A row has a vega exactly when it has a volatility, and is firm exactly when that is at least its tick.
 
 The database doesn't reprice. So **fix quotes through the service**: an `update` by hand that changes a
-quote's terms and passes those checks keeps its old volatility.
+quote's terms and passes those checks keeps its old volatility and vega.
 
 These are only tested:
 - That the computed prices and bounds are Black-Scholes-Merton's, against 80-digit references and two
   separate pricers.
 - That the estimate of rounding is large enough, so that a stored volatility reprices its quote by the
   exact formula too. Quotes that are hard for floats are repriced to 100 digits.
+- That `vega` is the formula's slope, against 100-digit references. That covers the vegas that the upgrade gives
+  to old quotes, which are worked out in SQL and may differ from the service's in their last digits.
+- That a mark's quotes are firm and of its underlying and day, and that it follows the three steps, against a
+  plain model on generated books.
+- That a reply of marks sees one moment while quotes are saved, and that 1,000 positions take under two seconds
+  with a million quotes in the book.
 - That "in range" means 1e-100 to 1e100.
 - That the formula always gives a number for a quote that's in range. The prover can't follow `ln` or `erfc`.
 - That realistic quotes converge, most in under 10 iterations.
@@ -143,12 +221,12 @@ These are only tested:
 - That fixes which race all count, and that a batch is saved whole or not at all, and once if it's retried.
 - That an export shows one moment while quotes are fixed, deleted and added, and that one which is cut off
   ends as a broken download.
-- That the rest of the team is served while one analyst has many slow searches or exports.
-- That a search can filter and sort by each of a quote's 16 fields, and that quotes with no value come last.
+- That the rest of the team is served while one analyst has many slow searches, marks or exports.
+- That a search can filter and sort by each of a quote's 19 fields, and that quotes with no value come last.
 - That every route which searches the book refuses the parameters that it doesn't take.
 - That each kind of space is refused at an underlying's ends, and that rows which already have one can be read.
 - Sign-in, keys and who may reach what, and that no password or token is logged or stored as it was sent.
 - That after any starts, an admin can shut out just the analysts and the earlier admins, and that admins
-  who are added at once aren't equals.
+  who are added at once aren't equals. That a start warns about the admin's name only if no working admin has it.
 - That no reply depends on another analyst's keys or filters, except that a new filter's id counts
   the team's filters.
