@@ -186,6 +186,32 @@ test "a malformed request is refused, with the field at fault" {
   })
 }
 
+test "a name that means something in a Postgres array finds its own quotes" {
+  with_zed_book(ann => {
+    for i, name in [`"NULL"`, `"ZED,ZED"`, `"{ZED}"`, `"\"ZED\""`, `"Z\\ED"`] {
+      _ = ann.post("/quotes", zed("call", 100, 10.4506).replace(`"ZED"`, name))
+      expect shown(ask(ann, [held([("underlying", name)])])) == "0.2000 from [{8 + i}]"
+    }
+  })
+}
+
+test "the most extreme numbers and dates are marked, or are out of range" {
+  with_zed_book(ann => {
+    for size in ["5e-324", "1e-99", "1e99", "1.7976931348623157e308"] {
+      for field in ["strike", "spot", "rate", "dividend_yield"] {
+        reply = ask(ann, [held([(field, size), ("quantity", "-1e12")])])
+        expect reply.json_at("marks.0") == unmarked("out_of_range")
+          or float_at(reply, "total") <= 0.0
+      }
+    }
+
+    expect shown(ask(ann, [held([("expiry", `"9999-12-31"`), ("rate", "0")])]))
+      == "0.2000 beyond [1]"
+    expect ask(ann, [held([("rate", "0")])], "0001-01-01").json_at("marks.0")
+      == unmarked("no_firm_quotes")
+  })
+}
+
 test "a script's key can't ask for marks" {
   with_zed_book(ann => {
     expect ask(new_script(ann).0, [held()]).status() == 401
