@@ -1,7 +1,9 @@
 # Notes
 
 ## Open questions
-None.
+- **May a script's key see the book's earlier quotes?** A batch's `previous` is meant to count whoever saved it, but
+  rule 6 says that a key can only submit. With `previous`, a key could read any option's prices, a day at a time, by
+  sending quotes for it. So rule 6 wins for now, and a key's `previous` comes only from the batch that it sent.
 
 ## Rules that must always hold
 1. A price below the discounted intrinsic value, or above the upper bound, is rejected before any
@@ -24,6 +26,8 @@ None.
 12. A mark's volatility is never below the lowest or above the highest of the quotes that it names. Those are all
     firm, and of its underlying and day.
 13. One reply of marks sees the book at one moment, and asking for it saves nothing.
+14. A `previous` is a real quote of the same option, from an earlier day.
+15. Showing a `previous` changes nothing that's saved, and no mark.
 
 ## Other rules
 - Options are European, under Black-Scholes-Merton. Time is in whole days, so an option that expires on the day
@@ -46,6 +50,8 @@ None.
   year 0, or a NUL in an underlying.
 - Saving the same terms twice makes two quotes. A fix replaces a quote, and no history is kept.
 - A quote is solved as of `quoted_on`, and stays as it is when its expiry passes.
+- A quote's `previous` may be from any number of days before it, and is never from its own day.
+- Deleting a quote that a reply only showed as a `previous` doesn't stop that request from being retried.
 - A `tick` never changes a quote's status or volatility, and the price needn't be a multiple of it. A null one gets
   400, and a fix that leaves it out keeps it.
 - Once a database has vegas, a release from before them refuses to start on it, since its fixes would leave them stale.
