@@ -8,6 +8,7 @@ import server/http { SignedIn }
 import server/members_sql
 import server/row_ids
 import server/tables
+import server/verbs
 import ./database { accounts }
 
 // An analyst's role is 0, and each admin's is above those of the admins before them.
@@ -20,6 +21,25 @@ pub fn sign_in(request: http.SignInRequest) -> auth.SignIn<Text> {
   if by_session is not (:unknown | :expired) { return by_session }
   by_key = api_keys_sql.by_api_key(request.bearer(), members_sql.account_of)
   if by_key is :unknown { by_session } else { by_key }
+}
+
+// An analyst or a script. A script may only submit quotes, so its replies can't show any others.
+pub check Submitter { pub readonly by: SignedIn<Text> }
+
+pub fn Submitter.is_script(self) -> Bool { api_keys_sql.caller_key_id(@by) is not none }
+
+pub Submitter is verbs.Caller<Text> {
+  checks = []
+
+  fn admit(take by: SignedIn<Text>, _: (), edit _: verbs.NoDatabase) -> Submitter {
+    Submitter { by }
+  }
+
+  // A script has its analyst's id, and so shares their idempotency keys. Its lower rank keeps it
+  // from being sent their reply as a repeat.
+  fn rank(self) -> Int {
+    if @is_script() { @by.role } else { @by.role + 1 }
+  }
 }
 
 pub type Quotes {}

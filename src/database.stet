@@ -165,5 +165,12 @@ pub Migrations is db.Schema {
           on quote (underlying, quoted_on, expiry, strike, ((kind = 'put') = (strike < spot)), id) where firm
         """,
     ),
+    db.step(
+      "index_quote_by_option",
+      """
+        create index concurrently if not exists quote_by_option
+          on quote (underlying, kind, strike, expiry, quoted_on, id)
+        """,
+    ),
   ]
 }

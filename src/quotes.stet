@@ -4,8 +4,9 @@ import server/db { Tx }
 import server/http { Created, SignedIn }
 import server/row_ids { Id }
 import server/verbs { Verbs }
-import ./access { Quotes }
+import ./access { Quotes, Submitter }
 import ./book { Quote }
+import ./previous { WithPrevious }
 import ./terms { Submission }
 
 pub fn add_routes(edit router: http.Router<Text>) {
@@ -16,27 +17,42 @@ pub fn add_routes(edit router: http.Router<Text>) {
 
   // "_" is an analyst's session, and "key" is a script's key.
   router.with(http.Options { max_body: 1 << 20, caller_kinds: ["_", "key"] }, group => {
-    group.change("POST /quotes/bulk", add_batch)
+    group.change_after("POST /quotes/bulk", look_back, add_batch)
   })
 }
 
 // A quote that can't be solved is saved too, so that a trader can find it and fix it.
-fn add_quote(caller: SignedIn<Text>, edit tx: Tx, new: Submission) -> Created<Quote> {
-  Created(book.add_all(edit tx, caller, [new])[0])
+fn add_quote(caller: SignedIn<Text>, edit tx: Tx, new: Submission) -> Created<WithPrevious> {
+  saved = book.add_all(edit tx, caller, [new])
+  Created(previous.in_book(edit tx, caller, saved[0]))
 }
 
 // At this size the reply is under 1 MiB, so it can be kept for a script that retries.
 type Submissions = List<Submission> where it.size <= 1000, "must have at most 1000 quotes"
 
 data Batch is Json { quotes: Submissions }
-data SavedBatch is Json { quotes: List<Quote> }
+data SavedBatch is Json { quotes: List<WithPrevious> }
 
-fn add_batch(caller: SignedIn<Text>, edit tx: Tx, batch: Batch) -> Created<SavedBatch> {
-  Created(SavedBatch { quotes: book.add_all(edit tx, caller, batch.quotes) })
+// A batch that's about to be saved, and the book's quotes that its reply may show.
+data Pending { batch: Batch, earlier: List<Quote> }
+
+// This runs before the batch's transaction. Inside it, so many reads would make batches that are
+// sent at once conflict, and be saved one at a time.
+fn look_back(caller: Submitter, take _: http.CallKey, batch: Batch) -> Pending {
+  if caller.is_script() { return Pending { batch, earlier: [] } }
+  wanted = batch.quotes.map(sent => sent.terms.value)
+  Pending { batch, earlier: db.snapshot(tx => previous.latest_before(edit tx, caller.by, wanted)) }
 }
 
-fn show_quote(caller: SignedIn<Text>, edit tx: Tx, id: Id<Quotes>) -> Quote {
-  book.find(edit tx, caller, id)
+fn add_batch(caller: Submitter, edit tx: Tx, pending: Pending) -> Created<SavedBatch> {
+  saved = book.add_all(edit tx, caller.by, pending.batch.quotes)
+  candidates = pending.earlier + saved
+  Created(SavedBatch { quotes: saved.map(quote => previous.among(candidates, quote)) })
+}
+
+fn show_quote(caller: SignedIn<Text>, edit tx: Tx, id: Id<Quotes>) -> WithPrevious {
+  quote = book.find(edit tx, caller, id)
+  previous.in_book(edit tx, caller, quote)
 }
 
 fn fix_quote(
@@ -44,8 +60,9 @@ fn fix_quote(
   edit tx: Tx,
   id: Id<Quotes>,
   patch: http.Patch<Submission>,
-) -> Quote {
-  book.revise(edit tx, caller, id, patch)
+) -> WithPrevious {
+  fixed = book.revise(edit tx, caller, id, patch)
+  previous.in_book(edit tx, caller, fixed)
 }
 
 fn delete_quote(caller: SignedIn<Text>, edit tx: Tx, id: Id<Quotes>) {

@@ -16,7 +16,8 @@ test "the book is filtered by underlying, expiry and status" {
     expect listed_ids(ann, "/quotes", "status=rejected") == [2, 5]
     expect listed_ids(ann, "/quotes", "status=unconverged") == []
     expect listed_ids(ann, "/quotes", "underlying=ACME&expiry=2028-02-29&status=solved") == [1]
-    expect ann.get("/quotes").json_at("items.0") == ann.get("/quotes/1").body
+    expect ann.get("/quotes").json_at("items.0")
+      == ann.get("/quotes/1").body.replace(`,"previous":null`, "")
   })
 }
 
@@ -210,7 +211,8 @@ test "a slip in a search is refused by name, and doesn't return the whole book" 
     }
 
     for path in ["/quotes?underlying=ZED&status=&limit=5", "/filters/1/quotes?limit=1"] {
-      expect ann.get(path).json_at("items.0") == ann.get("/quotes/1").body
+      expect ann.get(path).json_at("items.0")
+        == ann.get("/quotes/1").body.replace(`,"previous":null`, "")
     }
   })
 }

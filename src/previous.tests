@@ -1,0 +1,178 @@
+import server/scenarios { Reply, TestClient }
+import ./desk {
+  batch_of, call_at, new_analyst, new_script, rounded_at, signed_in, with_server, with_tick,
+}
+
+with scenarios
+
+// A call on YAK, quoted on a day of 2027.
+fn yak(day: Str, spot: Int = 100, price: F64 = 10.4506) -> Text {
+  call_at(price, "YAK").replace("03-01", day).replace(`"spot":100`, "\"spot\":{spot}")
+}
+
+// A quote's `previous` on one line, with its volatility to four places.
+fn shown(reply: Reply) -> Text {
+  if reply.json_at("previous") == "null" { return "null" }
+  fields = ["id", "quoted_on", "spot", "price"].map(name => reply.json_at("previous.{name}"))
+  "{fields.join(" ").replace("\"", "")} {rounded_at(reply, "previous.volatility")}"
+}
+
+fn previous_ids(batch: Reply) -> List<Int?> {
+  List.filled_by(batch.int_at("quotes.size"), i => {
+    if batch.json_at("quotes.{i}.previous") == "null" { return none }
+    some(batch.int_at("quotes.{i}.previous.id"))
+  })
+}
+
+const first_yak: Str = "1 2027-03-01 100 10.4506 0.2000"
+
+// Saves quotes 1 to 4, of which 2 and 3 share a day.
+fn save_four_yaks(ann: TestClient, bo: TestClient) -> List<Reply> {
+  [
+    ann.post("/quotes", yak("03-01")),
+    ann.post("/quotes", yak("03-02", 103)),
+    bo.post("/quotes", yak("03-02", 103, 12.40)),
+    bo.post("/quotes", yak("03-05", 101, 11.0)),
+  ]
+}
+
+test "a stale price is shown beside the day before's" {
+  with_server(() => {
+    ann = new_analyst("ann")
+    first = ann.post("/quotes", yak("03-01"))
+    expect first.int_at("id") == 1 and shown(first) == "null"
+
+    stale = ann.post("/quotes", yak("03-02", 103))
+    expect stale.int_at("id") == 2 and rounded_at(stale, "volatility") == "0.1439"
+    expect shown(stale) == first_yak
+    expect stale.json_at("previous")
+      == `{"id":1,"quoted_on":"2027-03-01","spot":100,"price":10.4506,"volatility":`
+        + first.json_at("volatility")
+        + "}"
+    expect ann.get("/quotes/2").body == stale.body and ann.get("/quotes/1").body == first.body
+  })
+}
+
+test "the previous quote is the last of the latest earlier day, whoever saved it" {
+  with_server(() => {
+    saved = save_four_yaks(new_analyst("ann"), new_analyst("bo"))
+    expect saved[2].int_at("id") == 3 and shown(saved[2]) == first_yak
+    expect saved[3].int_at("id") == 4 and shown(saved[3]) == "3 2027-03-02 103 12.4 0.1993"
+  })
+}
+
+test "the previous quote follows fixes and deletes" {
+  with_server(() => {
+    ann = new_analyst("ann")
+    _ = save_four_yaks(ann, new_analyst("bo"))
+    expect ann.delete("/quotes/3").status() == 204
+    expect shown(ann.get("/quotes/4")) == "2 2027-03-02 103 10.4506 0.1439"
+
+    broken = ann.patch("/quotes/2", `{"price":1.045}`)
+    expect broken.text_at("status") == "rejected" and shown(broken) == first_yak
+    expect shown(ann.get("/quotes/4")) == "2 2027-03-02 103 1.045 null"
+    expect shown(ann.patch("/quotes/4", `{"strike":105}`)) == "null"
+
+    // A quote that's moved to a later day doesn't find itself where it was.
+    expect shown(ann.patch("/quotes/2", `{"quoted_on":"2027-03-09"}`)) == first_yak
+  })
+}
+
+test "the same option has the same underlying, kind, strike and expiry, and nothing more" {
+  with_server(() => {
+    ann = new_analyst("ann")
+    _ = ann.post("/quotes", yak("03-01"))
+    later = yak("03-02", 103)
+    for (same, other) in [
+      (`"call"`, `"put"`),
+      (`"strike":100`, `"strike":105`),
+      ("2028-02-29", "2028-03-01"),
+      ("YAK", "yak"),
+    ] {
+      expect shown(ann.post("/quotes", later.replace(same, other))) == "null"
+    }
+
+    expect shown(ann.post("/quotes", with_tick(later.replace("0.05", "0.04"), 0.05))) == first_yak
+    expect shown(ann.post("/quotes", later.replace("}", `,"dividend_yield":0.01}`))) == first_yak
+  })
+}
+
+fn unordered_batch() -> Text { batch_of([yak("03-05"), yak("03-01"), yak("03-02")]) }
+
+test "the other quotes of a batch count, whatever their order and whoever sends it" {
+  is_script = each(false, true)
+  with_server(() => {
+    ann = new_analyst("ann")
+    saved =
+      (if is_script { new_script(ann).0 } else { ann }).post("/quotes/bulk", unordered_batch())
+    expect previous_ids(saved) == [3, none, 2]
+    for i in 0..3 {
+      expect ann.get("/quotes/{i + 1}").body == saved.json_at("quotes.{i}")
+    }
+  })
+}
+
+test "lists and exports have no previous quote, and nobody can send one or search by it" {
+  with_server(() => {
+    ann = new_analyst("ann")
+    _ = ann.post("/quotes/bulk", unordered_batch())
+    listed = ann.get("/quotes")
+    expect listed.int_at("items.size") == 3 and not listed.contains("previous")
+    header = ann.get("/quotes.csv").body.lines()[0].replace("\"", "")
+    expect header.ends_with("iterations,tick,vega,firm")
+
+    sent = yak("03-08").replace("}", `,"previous":null}`)
+    expect ann.post("/quotes", sent).status() == 400
+    expect ann.post("/quotes/bulk", batch_of([sent])).status() == 400
+    expect ann.patch("/quotes/1", `{"previous":null}`).status() == 400
+    for query in ["sort=previous", "filter=previous%3D2", "filter=previous.id%3D2"] {
+      expect ann.get("/quotes?{query}").status() == 400
+    }
+  })
+}
+
+test "a script is shown its own batch's quotes, and nothing else in the book" {
+  with_server(() => {
+    ann = new_analyst("ann")
+    (script, _) = new_script(ann)
+    _ = ann.post("/quotes", yak("03-01"))
+    _ = script.post("/quotes/bulk", batch_of([yak("03-04")]))
+    saved = script.post("/quotes/bulk", batch_of([yak("03-05"), yak("03-02")]))
+    expect previous_ids(saved) == [4, none]
+    expect ann.get("/quotes/3").int_at("previous.id") == 2
+    expect shown(ann.get("/quotes/4")) == first_yak
+  })
+}
+
+test "a script can't get its analyst's reply by repeating their batch" {
+  is_admin = each(false, true)
+  with_server(() => {
+    analyst = if is_admin { signed_in("admin") } else { new_analyst("ann") }
+    (script, _) = new_script(analyst)
+    _ = analyst.post("/quotes", yak("03-01"))
+    batch = batch_of([yak("03-02")])
+    first = analyst.with_header("idempotency-key", "run").post("/quotes/bulk", batch)
+    expect previous_ids(first) == [1]
+
+    repeat = script.with_header("idempotency-key", "run").post("/quotes/bulk", batch)
+    expect repeat.status() == 409 and not repeat.contains("previous")
+    expect analyst.get("/quotes").int_at("items.size") == 2
+  })
+}
+
+test "a retry gets its first reply until one of its own quotes is deleted" {
+  (path, body) = each(("/quotes", yak("03-02")), ("/quotes/bulk", batch_of([yak("03-02")])))
+  with_server(() => {
+    ann = new_analyst("ann")
+    _ = ann.post("/quotes", yak("03-01"))
+    retrying = ann.with_header("idempotency-key", "run")
+    first = retrying.post(path, body)
+    expect first.contains(`"previous":{"id":1,`) and ann.delete("/quotes/1").status() == 204
+
+    again = retrying.post(path, body)
+    expect again.status() == 201 and again.body == first.body
+    expect ann.delete("/quotes/2").status() == 204
+    expect retrying.post(path, body).text_at("code") == "already_done"
+    expect ann.get("/quotes").int_at("items.size") == 0
+  })
+}
