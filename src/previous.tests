@@ -1,6 +1,11 @@
+import json
+import random
+import tasks
 import server/scenarios { Reply, TestClient }
+import server/test_db
 import ./desk {
-  batch_of, call_at, new_analyst, new_script, rounded_at, signed_in, with_server, with_tick,
+  with_old_zed_book, write_as_old_release, zed, batch_of, call_at, new_analyst, new_script,
+  rounded_at, signed_in, with_server, with_tick,
 }
 
 with scenarios
@@ -174,5 +179,179 @@ test "a retry gets its first reply until one of its own quotes is deleted" {
     expect ann.delete("/quotes/2").status() == 204
     expect retrying.post(path, body).text_at("code") == "already_done"
     expect ann.get("/quotes").int_at("items.size") == 0
+  })
+}
+
+// There are few options and days, so that quotes often share both.
+type Variant = usual | put | other_strike | other_expiry | other_name
+type DayOfMarch = Int where 1 <= it <= 4
+type Slot = Int where 1 <= it <= 8
+data Offer { variant: Variant, day: DayOfMarch, is_solvable: Bool }
+type Offers = List<Offer> where it.size <= 6
+
+type Action =
+  | add(Offer)
+  | add_batch(Offers)
+  | script_batch(Offers)
+  | fix(Slot, Offer)
+  | delete(Slot)
+
+type Actions = List<Action> where it.size <= 8
+
+fn Offer.body(self) -> Text {
+  body = yak("03-0{@day}", 100 + @day, if @is_solvable { 12.0 } else { -1.0 })
+  match @variant {
+    :usual => body
+    :put => body.replace("call", "put")
+    :other_strike => body.replace(`"strike":100`, `"strike":100.00000000000001`)
+    :other_expiry => body.replace("2028-02-29", "2028-03-01")
+    :other_name => body.replace("YAK", "yak")
+  }
+}
+
+// The ticket's rule as it's worded, over all of `offers`.
+fn plain_previous(offers: Map<Int, Offer>, later: Offer) -> Int? {
+  for day in reverse 1..later.day {
+    ids = offers.keys().filter(id => offers[id].variant == later.variant and offers[id].day == day)
+    if not ids.is_empty() { return ids.max() }
+  }
+
+  none
+}
+
+fn expect_plain_previous(analyst: TestClient, offers: Map<Int, Offer>, quote: Str) {
+  reply = json.parse(quote)
+  id = plain_previous(offers, offers[reply.at("id").int()]) else {
+    expect reply.at("previous").json() == "null"
+    return
+  }
+
+  stored = analyst.get("/quotes/{id}")
+  for name in ["id", "quoted_on", "spot", "price", "volatility"] {
+    expect reply.at("previous").at(name).json() == stored.json_at(name)
+  }
+}
+
+fn expect_plain_replies(actions: [Action]) {
+  with_server(() => {
+    ann = new_analyst("ann")
+    (script, _) = new_script(ann)
+    var model = Map<Int, Offer>()
+    for action in actions {
+      match action {
+        :add(offer) => {
+          saved = ann.post("/quotes", offer.body())
+          model[saved.int_at("id")] = offer
+          expect_plain_previous(ann, model, saved.body)
+        }
+        :add_batch(offers) | :script_batch(offers) => {
+          is_script = action is :script_batch(_)
+          batch = batch_of(offers.map(offer => offer.body()))
+          saved = (if is_script { script } else { ann }).post("/quotes/bulk", batch)
+          var seen = if is_script { Map<Int, Offer>() } else { copy model }
+          for i, offer in offers {
+            model[saved.int_at("quotes.{i}.id")] = offer
+            seen[saved.int_at("quotes.{i}.id")] = offer
+          }
+
+          for i in 0..offers.size {
+            expect_plain_previous(ann, seen, saved.json_at("quotes.{i}"))
+          }
+        }
+        :fix(id, offer) => if model.has(id) {
+          model[id] = offer
+          expect_plain_previous(ann, model, ann.patch("/quotes/{id}", offer.body()).body)
+        }
+        :delete(id) => if model.has(id) {
+          expect ann.delete("/quotes/{id}").status() == 204
+          model.retain((other, _) => other != id)
+        }
+      }
+    }
+
+    // Opening every quote leaves the book, and so each mark, as it was.
+    before = test_db.rows("select xmin, * from quote order by id")
+    for id, _ in model {
+      expect_plain_previous(ann, model, ann.get("/quotes/{id}").body)
+    }
+
+    expect test_db.rows("select xmin, * from quote order by id") == before
+  })
+}
+
+test "each reply agrees with a plain search, after any adds, fixes and deletes" (actions: Actions) {
+  set_time_limit(5m)
+  expect_plain_replies(actions)
+}
+
+test "each reply agrees with a plain search, when most quotes have rivals" {
+  set_time_limit(2m)
+  var rng = random.new(each(1, 2))
+  expect_plain_replies(List.filled_by(10, i => {
+    offers = List.filled_by(6, _ => Offer {
+      variant: Variant.all[rng.below(2) * rng.below(5)],
+      day: 1 + rng.below(4),
+      is_solvable: rng.below(3) > 0,
+    })
+
+    match i % 5 {
+      1 => :script_batch(offers)
+      3 => :fix(1 + rng.below(8), offers[0])
+      4 => :delete(1 + rng.below(8))
+      else => :add_batch(offers)
+    }
+  }))
+}
+
+test "an option is found whatever its name, strike and dates are" {
+  with_server(() => {
+    ann = new_analyst("ann")
+    for (usual, odd) in [
+      ("YAK", "NULL"),
+      ("YAK", `{a,\"b\\}'%`),
+      ("YAK", "🏦".repeat(64)[..]),
+      (`"strike":100`, `"strike":5e-324`),
+      (`"strike":100`, `"strike":1.7976931348623157e308`),
+      ("2028-02-29", "0001-01-01"),
+    ] {
+      first = ann.post("/quotes", yak("03-01").replace("2027-03", "0001-01").replace(usual, odd))
+      last = yak("12-31").replace("2027", "9999").replace(usual, odd)
+      expect ann.post("/quotes", last).int_at("previous.id") == first.int_at("id")
+      expect previous_ids(ann.post("/quotes/bulk", batch_of([last]))) == [first.int_at("id")]
+    }
+  })
+}
+
+test "quotes that an earlier release saved count, even with a name that's now refused" {
+  with_old_zed_book(() => {
+    ann = new_analyst("ann")
+    later = zed("call", 100, 10.4506).replace("03-01", "03-02")
+    expect shown(ann.post("/quotes", later)) == "6 2027-03-01 100 1.045 null"
+    write_as_old_release("update quote set underlying = 'ZED' || chr(160)")
+    expect ann.get("/quotes/8").int_at("previous.id") == 6
+  })
+}
+
+test "a save that races others shows a quote that the book had, and they all count afterwards" {
+  set_time_limit(5m)
+  with_server(() => {
+    (ann, bo) = (new_analyst("ann"), new_analyst("bo"))
+    _ = ann.post("/quotes/bulk", batch_of([yak("03-01"), yak("03-02")]))
+    replies = simulate(only: [], () => tasks.map_index(4, i => match i {
+      0 => ann.post("/quotes/bulk", batch_of([yak("03-03"), yak("03-05")]))
+      1 => bo.post("/quotes", yak("03-04"))
+      2 => bo.patch("/quotes/2", `{"strike":105}`)
+      else => ann.delete("/quotes/1")
+    }))
+
+    expect replies.map(reply => reply.status()) == [201, 201, 200, 204]
+    (third, fifth) = (replies[0].int_at("quotes.0.id"), replies[0].int_at("quotes.1.id"))
+    fourth = replies[1].int_at("id")
+    in_batch = previous_ids(replies[0])
+    expect in_batch[0] is none | some(1 | 2) and (in_batch[1] == third or in_batch[1] == fourth)
+    expect shown(replies[1]) == "null" or [1, 2, third].has(replies[1].int_at("previous.id"))
+    expect shown(replies[2]) == "null" and shown(ann.get("/quotes/{third}")) == "null"
+    expect ann.get("/quotes/{fourth}").int_at("previous.id") == third
+    expect ann.get("/quotes/{fifth}").int_at("previous.id") == fourth
   })
 }
