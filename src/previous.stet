@@ -27,12 +27,32 @@ pub data WithPrevious { quote: Flat<Quote>, previous: Previous? }
 pub WithPrevious is Json { writes_null = true }
 
 pub fn in_book(edit tx: Tx, caller: SignedIn<Text>, quote: Quote) -> WithPrevious {
-  among(latest_before(edit tx, caller, [quote.terms.value]), quote)
+  among(latest_before(edit tx, caller, [quote.terms.value]), [quote])[0]
 }
 
-pub fn among(candidates: [Quote], quote: Quote) -> WithPrevious {
-  latest = latest_among(candidates, quote.terms.value)
-  WithPrevious { quote: Flat(quote), previous: latest.map(earlier => Previous.of(earlier)) }
+// Gives each of `quotes` its previous one among `candidates`.
+pub fn among(take candidates: List<Quote>, quotes: [Quote]) -> List<WithPrevious> {
+  sorted = candidates.sorted_by(quote => (place_of(quote.terms.value), quote.id.value))
+  List.filled_by(quotes.size, i => WithPrevious {
+    quote: Flat(quotes[i]),
+    previous: last_before(sorted, quotes[i].terms.value),
+  })
+}
+
+// In this order, each option's quotes are together, and go by day.
+fn place_of(terms: Terms) -> (F64, Int, Day, Str, Day) {
+  (terms.strike, Int(terms.kind), terms.expiry, Str(terms.underlying), terms.quoted_on)
+}
+
+fn last_before(sorted: [Quote], later: Terms) -> Previous? {
+  at = sorted.partition_point(quote => place_of(quote.terms.value) < place_of(later))
+  nearest = try sorted.get(at - 1)
+  earlier = nearest.terms.value
+  is_same_option = earlier.underlying == later.underlying
+    and earlier.kind == later.kind
+    and earlier.strike == later.strike
+    and earlier.expiry == later.expiry
+  if is_same_option { Previous.of(nearest) } else { none }
 }
 
 // The book's last quote of each of these options before its day. Each is one look in
@@ -52,28 +72,4 @@ pub fn latest_before(edit tx: Tx, caller: SignedIn<Text>, wanted: [Terms]) -> Li
         and quote.expiry = later.expiry and quote.quoted_on < later.quoted_on
       order by quote.quoted_on desc, quote.id desc limit 1) earlier
     """)
-}
-
-fn latest_among(candidates: [Quote], later: Terms) -> read Quote? {
-  var latest: Size? = none
-  for i, candidate in candidates {
-    if not comes_before(candidate.terms.value, later) { continue }
-    if latest is some(best) and not is_newer(candidate, candidates[best]) { continue }
-    latest = i
-  }
-
-  candidates[try latest]
-}
-
-fn is_newer(quote: Quote, other: Quote) -> Bool {
-  (day, other_day) = (quote.terms.value.quoted_on, other.terms.value.quoted_on)
-  day > other_day or (day == other_day and quote.id.value > other.id.value)
-}
-
-fn comes_before(earlier: Terms, later: Terms) -> Bool {
-  earlier.strike == later.strike
-    and earlier.kind == later.kind
-    and earlier.expiry == later.expiry
-    and earlier.quoted_on < later.quoted_on
-    and earlier.underlying == later.underlying
 }

@@ -46,8 +46,7 @@ fn look_back(caller: Submitter, take _: http.CallKey, batch: Batch) -> Pending {
 
 fn add_batch(caller: Submitter, edit tx: Tx, pending: Pending) -> Created<SavedBatch> {
   saved = book.add_all(edit tx, caller.by, pending.batch.quotes)
-  candidates = pending.earlier + saved
-  Created(SavedBatch { quotes: saved.map(quote => previous.among(candidates, quote)) })
+  Created(SavedBatch { quotes: previous.among(pending.earlier + saved, saved) })
 }
 
 fn show_quote(caller: SignedIn<Text>, edit tx: Tx, id: Id<Quotes>) -> WithPrevious {
