@@ -30,8 +30,36 @@ pub fn in_book(edit tx: Tx, caller: SignedIn<Text>, quote: Quote) -> WithPreviou
   among(latest_before(edit tx, caller, [quote.terms.value]), [quote])[0]
 }
 
+spec fn is_earlier_quote(earlier: Terms, later: Terms) -> Bool {
+  earlier.underlying == later.underlying
+    and earlier.kind == later.kind
+    and earlier.strike == later.strike
+    and earlier.expiry == later.expiry
+    and earlier.quoted_on < later.quoted_on
+}
+
+// It shows one of `candidates` just as it is, and that's the same option on an earlier day.
+spec fn is_real(previous: Previous, candidates: [Quote], later: Terms) -> Bool {
+  any quote in candidates {
+    is_earlier_quote(quote.terms.value, later)
+      and previous.id == quote.id.value
+      and previous.quoted_on == quote.terms.value.quoted_on
+      and identical(previous.spot, quote.terms.value.spot)
+      and identical(previous.price, quote.terms.value.price)
+      and identical(previous.volatility, quote.solution.value.volatility)
+  }
+}
+
 // Gives each of `quotes` its previous one among `candidates`.
-pub fn among(take candidates: List<Quote>, quotes: [Quote]) -> List<WithPrevious> {
+pub fn among(candidates: [Quote], quotes: [Quote]) -> List<WithPrevious> {
+  claim result.size == quotes.size
+  claim every i, shown in result {
+    identical(shown.quote.value, quotes[i])
+      and if shown.previous is some(previous) {
+        is_real(previous, candidates, quotes[i].terms.value)
+      }
+  }
+
   sorted = candidates.sorted_by(quote => (place_of(quote.terms.value), quote.id.value))
   List.filled_by(quotes.size, i => WithPrevious {
     quote: Flat(quotes[i]),
@@ -45,6 +73,8 @@ fn place_of(terms: Terms) -> (F64, Int, Day, Str, Day) {
 }
 
 fn last_before(sorted: [Quote], later: Terms) -> Previous? {
+  claim if result is some(previous) { is_real(previous, sorted, later) }
+
   at = sorted.partition_point(quote => place_of(quote.terms.value) < place_of(later))
   nearest = try sorted.get(at - 1)
   earlier = nearest.terms.value

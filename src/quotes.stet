@@ -39,12 +39,16 @@ data Pending { batch: Batch, earlier: List<Quote> }
 // This runs before the batch's transaction. Inside it, so many reads would make batches that are
 // sent at once conflict, and be saved one at a time.
 fn look_back(caller: Submitter, take _: http.CallKey, batch: Batch) -> Pending {
+  claim if succeeds and caller.is_script() { result.earlier.is_empty() }
+
   if caller.is_script() { return Pending { batch, earlier: [] } }
   wanted = batch.quotes.map(sent => sent.terms.value)
   Pending { batch, earlier: db.snapshot(tx => previous.latest_before(edit tx, caller.by, wanted)) }
 }
 
 fn add_batch(caller: Submitter, edit tx: Tx, pending: Pending) -> Created<SavedBatch> {
+  claim never uses access.book
+
   saved = book.add_all(edit tx, caller.by, pending.batch.quotes)
   Created(SavedBatch { quotes: previous.among(pending.earlier + saved, saved) })
 }
