@@ -50,9 +50,29 @@ spec fn is_real(previous: Previous, candidates: [Quote], later: Terms) -> Bool {
   }
 }
 
+// No earlier quote among `candidates` is missed, or passed over for an older one.
+spec fn is_latest(shown: Previous?, candidates: [Quote], later: Terms) -> Bool {
+  every quote in candidates {
+    if is_earlier_quote(quote.terms.value, later) {
+      shown is some(previous)
+        and (quote.terms.value.quoted_on, quote.id.value) <= (previous.quoted_on, previous.id)
+    }
+  }
+}
+
+spec fn is_in_order(quotes: [Quote]) -> Bool {
+  every j in 0..quotes.size {
+    every i in 0..j {
+      (place_of(quotes[i].terms.value), quotes[i].id.value)
+        <= (place_of(quotes[j].terms.value), quotes[j].id.value)
+    }
+  }
+}
+
 // Gives each of `quotes` its previous one among `candidates`.
 pub fn among(candidates: [Quote], quotes: [Quote]) -> List<WithPrevious> {
   claim result.size == quotes.size
+  claim every i, shown in result { is_latest(shown.previous, candidates, quotes[i].terms.value) }
   claim every i, shown in result {
     identical(shown.quote.value, quotes[i])
       and if shown.previous is some(previous) {
@@ -61,6 +81,11 @@ pub fn among(candidates: [Quote], quotes: [Quote]) -> List<WithPrevious> {
   }
 
   sorted = candidates.sorted_by(quote => (place_of(quote.terms.value), quote.id.value))
+  prove is_in_order(sorted)
+  prove every quote in candidates {
+    any other in sorted { identical(quote, other) }
+  }
+
   List.filled_by(quotes.size, i => WithPrevious {
     quote: Flat(quotes[i]),
     previous: last_before(sorted, quotes[i].terms.value),
@@ -74,6 +99,7 @@ fn place_of(terms: Terms) -> (F64, Int, Day, Str, Day) {
 
 fn last_before(sorted: [Quote], later: Terms) -> Previous? {
   claim if result is some(previous) { is_real(previous, sorted, later) }
+  claim if is_in_order(sorted) { is_latest(result, sorted, later) }
 
   at = sorted.partition_point(quote => place_of(quote.terms.value) < place_of(later))
   nearest = try sorted.get(at - 1)
