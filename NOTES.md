@@ -51,6 +51,7 @@
 - Saving the same terms twice makes two quotes. A fix replaces a quote, and no history is kept.
 - A quote is solved as of `quoted_on`, and stays as it is when its expiry passes.
 - A quote's `previous` may be from any number of days before it, and is never from its own day.
+- A batch's `previous` goes by the book as it was just before the batch was saved, so it may miss a change that races it.
 - Deleting a quote that a reply only showed as a `previous` doesn't stop that request from being retried.
 - A `tick` never changes a quote's status or volatility, and the price needn't be a multiple of it. A null one gets
   400, and a fix that leaves it out keeps it.

@@ -1,8 +1,8 @@
 # Implied Volatility Desk
 
 An HTTP service that keeps a risk team's option quotes in Postgres, and solves each for its implied
-volatility. It marks positions from the quotes that can be trusted. Options are European, under
-Black-Scholes-Merton. The search is Newton's method inside a bracket.
+volatility. It marks positions from the quotes that can be trusted, and shows each quote beside the one before it.
+Options are European, under Black-Scholes-Merton. The search is Newton's method inside a bracket.
 **The tolerance is 1e-9 of the quoted price, and the limit is 100 iterations.**
 
 ## Running it
@@ -65,6 +65,33 @@ only from the firm quotes of its underlying whose `quoted_on` is `on`:
 
 A position that can't be marked has null numbers, no quotes and a `reason`. That's `expired` or `out_of_range`,
 as for a quote, or else `no_firm_quotes`. The others are still marked, but `total` is null.
+
+## Spotting a stale price
+
+A quote that you save, open or fix, alone or in a batch, comes back with `previous`: the same option's quote from
+an earlier day, or null if there's none. Going on from above, ACME's spot is up 3 a day later, and its price isn't:
+
+    desk /quotes --json '{"underlying": "ACME", "kind": "call", "strike": 100, "expiry": "2028-02-29",
+      "quoted_on": "2027-03-02", "spot": 103, "rate": 0.05, "price": 10.4506}'
+
+It's `solved` and `firm`, but the price is yesterday's, and the volatility has dropped to make up for that. In part,
+and with its numbers rounded, the reply is:
+
+    {"id": 5, "quoted_on": "2027-03-02", "spot": 103, "price": 10.4506, "volatility": 0.1439,
+     "previous": {"id": 1, "quoted_on": "2027-03-01", "spot": 100, "price": 10.4506, "volatility": 0.2}}
+
+- The same option has the same `underlying`, `kind`, `strike` and `expiry`. Of its quotes with an earlier
+  `quoted_on`, the latest day's is shown, and of those the one with the highest id.
+- That one counts whoever saved it, even in the same batch, and whatever its status. If it wasn't solved, its
+  `volatility` is null.
+- It isn't saved, so opening a quote shows what the book has now. A retry repeats its first reply.
+- You can't send it, or filter or sort by it, and lists, exports and marks don't have it.
+
+**A script's key can't read the book, so its `previous` comes only from the batch that it sent.** There, null
+doesn't mean that the book has no earlier quote, and the book may have a later one than is shown. An analyst who opens
+that quote sees the book's.
+
+The first start of a release with `previous` builds an index, which takes a few seconds for a million quotes.
 
 ## Upgrading from a release without `vega`
 
@@ -141,7 +168,8 @@ quote's fields, such as `expiry < 2028-01-01 and (volatility > 0.5 or kind = "pu
 fields, with a `-` for descending, and a quote with no value in one comes last either way. Lists of quotes,
 filters and keys take a `limit`, and the last page's `next` as `after`. To retry a submission safely,
 send the same `Idempotency-Key` header, within a day. If one of its quotes has since been deleted, the
-retry gets 409 `already_done`, and saves nothing.
+retry gets 409 `already_done`, and saves nothing. A key also gets 409 if it repeats a batch that its analyst sent
+while signed in.
 
 These routes refuse any other parameter, even an empty one, with 400 and its name in `field`. One of their
 own that's empty counts as left out.
@@ -190,6 +218,13 @@ These are proved of each mark, given the quotes that were found for it. Finding 
   Its value is price times quantity. An unmarked one has no numbers and no quotes, and isn't extrapolated.
 - The sum of the values is null exactly when one is missing.
 
+These are proved of each `previous`, given the quotes that were found for it, which include its batch. Finding
+them in the book is only tested.
+- It's one of those quotes, of the same option and from an earlier day, with that quote's own numbers.
+- None of them that qualifies is from a later day, or from the same day with a higher id. It's null only if none does.
+- Working it out writes nothing, and leaves the quote beside it as it is.
+- No quotes are found in the book for a script's batch. Telling a key from a session is only tested.
+
 The proofs stop at the database library. They trust it and Postgres to store what they're handed, and to
 keep transactions apart. They don't read SQL, so that `remove` only deletes is tested. Nor do they cover a
 migration or another program.
@@ -213,6 +248,10 @@ These are only tested:
   plain model on generated books.
 - That a reply of marks sees one moment while quotes are saved, and that 1,000 positions take under two seconds
   with a million quotes in the book.
+- That a `previous` is the book's latest earlier quote, against a plain model after generated adds, fixes and deletes.
+- That a batch of 1,000 takes under two seconds with a million quotes in the book, and that batches which are sent
+  at once don't make each other start again.
+- That a key isn't shown the book's quotes as a `previous`, even by repeating its analyst's batch.
 - That "in range" means 1e-100 to 1e100.
 - That the formula always gives a number for a quote that's in range. The prover can't follow `ln` or `erfc`.
 - That realistic quotes converge, most in under 10 iterations.

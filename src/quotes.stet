@@ -27,7 +27,8 @@ fn add_quote(caller: SignedIn<Text>, edit tx: Tx, new: Submission) -> Created<Wi
   Created(previous.in_book(edit tx, caller, saved[0]))
 }
 
-// At this size the reply is under 1 MiB, so it can be kept for a script that retries.
+// At this size the reply is under 1 MiB, so it can be kept for a script that retries. With the
+// longest names and numbers it's only just under, so there's no room for another field.
 type Submissions = List<Submission> where it.size <= 1000, "must have at most 1000 quotes"
 
 data Batch is Json { quotes: Submissions }
