@@ -112,7 +112,8 @@ fn last_before(sorted: [Quote], later: Terms) -> Previous? {
 }
 
 // The book's last quote of each of these options before its day. Each is one look in
-// `quote_by_option`, however large the book is.
+// `quote_by_option`, however large the book is. Asked for equal columns instead, Postgres may pick
+// another index while the book is small, and keep that plan as it grows.
 pub fn latest_before(edit tx: Tx, caller: SignedIn<Text>, wanted: [Terms]) -> List<Quote> {
   tx.all<Quote>("""
     select earlier.*
@@ -124,8 +125,11 @@ pub fn latest_before(edit tx: Tx, caller: SignedIn<Text>, wanted: [Terms]) -> Li
         {wanted.map(terms => terms.quoted_on)}::date[])
       later (underlying, kind, strike, expiry, quoted_on),
     lateral (select quote.* from {access.book(caller)}
-      where quote.underlying = later.underlying and quote.kind = later.kind and quote.strike = later.strike
-        and quote.expiry = later.expiry and quote.quoted_on < later.quoted_on
-      order by quote.quoted_on desc, quote.id desc limit 1) earlier
+      where (quote.underlying, quote.kind, quote.strike, quote.expiry, quote.quoted_on)
+        < (later.underlying, later.kind, later.strike, later.expiry, later.quoted_on)
+      order by quote.underlying desc, quote.kind desc, quote.strike desc, quote.expiry desc,
+        quote.quoted_on desc, quote.id desc limit 1) earlier
+    where (earlier.underlying, earlier.kind, earlier.strike, earlier.expiry)
+      = (later.underlying, later.kind, later.strike, later.expiry)
     """)
 }

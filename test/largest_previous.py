@@ -50,6 +50,15 @@ def timed(title, token, quotes, retry_key=None):
     return saved
 
 
+def plan_while_small(token):
+    """Leaves the service's connections with the plans that Postgres makes for a small book."""
+    run_sql("alter table quote set (autovacuum_enabled = false)")
+    send(token, [spread_out(0) for _ in range(60)])
+    run_sql("analyze quote")
+    for size in [1] * 80 + [1000] * 30:
+        send(token, [spread_out(0) for _ in range(size)])
+
+
 def check_batches_at_once(token):
     """A transaction that's run again takes new ids, so a gap would show that batches conflict."""
     batches = [[spread_out(rng.randrange(5)) for _ in range(1000)] for _ in range(16)]
@@ -70,9 +79,7 @@ def check_longest_reply(token):
 
 
 with running_service() as token:
-    # The service's connections first plan the search while the book is small.
-    for _ in range(20):
-        send(token, [quote("NEW")] * 10)
+    plan_while_small(token)
     fill_book()
 
     for saved in timed("1,000 options", token, [spread_out(0) for _ in range(1000)]):
