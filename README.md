@@ -193,12 +193,13 @@ These are proved of every quote's solution, in terms of the prices and bounds th
   hasn't expired and isn't in range. Those two have no bounds.
 - Any other quote's `lower_bound` and `upper_bound` are the ones that its price was judged by. They're
   finite, and 0 ≤ `lower_bound` ≤ `upper_bound`.
-- At every step, the price error is at most 0 at the bracket's low end, and at least 0 at its high end.
-  The price at a volatility of 0 is taken to be `lower_bound`.
-- A volatility is finite, isn't negative, and reprices its quote within the tolerance, with an estimate of
-  the formula's own rounding counted against it. The search checks that on every call, and the proof is
-  that no volatility gets past that check.
-- A quote is unconverged only after 100 iterations. An unsolved quote has a reason and no volatility.
+- At every step, the quoted price is between the prices at the bracket's two ends. The bracket starts at
+  volatilities of 0 and 2,000, whose prices are taken to be `lower_bound` and `upper_bound`.
+- A volatility is finite and isn't negative.
+- Every volatility has passed the service's check that it reprices its quote within the tolerance. That the
+  check measures the error correctly is only tested.
+- A quote is unconverged only after 100 iterations. That the search finds a volatility when there is one is only tested.
+- An unsolved quote has a reason and no volatility.
 - Solving always ends and never panics, so it can't lose a batch. That holds even if the formula gives a
   price that isn't a number: the bracket stays as it is, and at worst that quote ends as unconverged.
 
@@ -210,20 +211,19 @@ These are proved of the book:
 - Only `add_all`, `revise` and `remove` in src/book.stet are given the book to write to. That rests on
   src/access.stet giving everything else a read-only view. `add_all` inserts once, and `revise` saves once.
 
-These are proved of each mark, given the quotes that were found for it. Finding them is only tested.
-- It names only those quotes, and its volatility is never below the lowest or above the highest that it names.
-  The code holds each weighted mean within its two ends, so this doesn't show that the weights are right.
+These are proved of each mark. Finding its quotes, and passing its position's terms to the formula, are only tested.
+- It names only quotes that were found for it, and its volatility is never below the lowest or above the highest
+  that it names. Where it falls between them is only tested.
 - It's `expired` or `out_of_range` exactly when a quote would be, and is otherwise marked if any quote was found.
-- Its price is the service's price at that volatility on the position's terms, or 0 if rounding took that below 0.
-  Its value is price times quantity. An unmarked one has no numbers and no quotes, and isn't extrapolated.
-- The sum of the values is null exactly when one is missing.
+- Its price is the formula's at that volatility, or 0 if rounding took that below 0. Its value is price times quantity.
+- An unmarked position has no numbers and no quotes, and isn't extrapolated.
+- `total` is null exactly when a position is unmarked. That it's otherwise the sum of the values is only tested.
 
-These are proved of each `previous`, given the quotes that were found for it, which include its batch. Finding
-them in the book is only tested.
-- It's one of those quotes, of the same option and from an earlier day, with that quote's own numbers.
-- None of them that qualifies is from a later day, or from the same day with a higher id. It's null only if none does.
-- Working it out writes nothing, and leaves the quote beside it as it is.
-- No quotes are found in the book for a script's batch. Telling a key from a session is only tested.
+These are proved of each `previous`. Finding the quotes to choose from, in the book and in its batch, is only tested.
+- It's one of the quotes that were found, of the same option and from an earlier day, with that quote's own numbers.
+- Of all such quotes, it's the latest day's, and then the one with the highest id. It's null only if there are none.
+- Working it out saves nothing, and leaves the quote beside it as it is.
+- Nothing from the book is among the quotes for a script's batch. Telling a key from a session is only tested.
 
 The proofs stop at the database library. They trust it and Postgres to store what they're handed, and to
 keep transactions apart. They don't read SQL, so that `remove` only deletes is tested. Nor do they cover a
@@ -240,8 +240,8 @@ quote's terms and passes those checks keeps its old volatility and vega.
 These are only tested:
 - That the computed prices and bounds are Black-Scholes-Merton's, against 80-digit references and two
   separate pricers.
-- That the estimate of rounding is large enough, so that a stored volatility reprices its quote by the
-  exact formula too. Quotes that are hard for floats are repriced to 100 digits.
+- That a stored volatility reprices its quote by the exact formula. The service's check allows for its own
+  rounding, and the tests reprice quotes that are hard for floats to 100 digits.
 - That `vega` is the formula's slope, against 100-digit references. That covers the vegas that the upgrade gives
   to old quotes, which are worked out in SQL and may differ from the service's in their last digits.
 - That a mark's quotes are firm and of its underlying and day, and that it follows the three steps, against a
