@@ -39,3 +39,48 @@ README.md or NOTES.md names each of these, so they aren't bugs. I saw each one, 
    the tolerance have a floor, or the reason say so?
 6. **Any analyst can fix or delete any quote, and no history is kept.** That changes a past day's marks and other
    quotes' `previous`, and the old numbers can't be got back. Is that wanted in a risk team's book?
+
+## 2027-01-07, at 8eddf44
+
+**Two bugs found, both narrow.** This review looked where the one above didn't.
+
+### Bugs
+1. **An upgraded book keeps volatilities that don't reprice their quotes.** With the first release (e579568), save
+   these two calls, quoted on 2027-03-01 with a rate of 0. Then start today's release on that database, and open them.
+
+   | Spot | Strike | Expiry | Price | Today's release shows | Repricing error, as a share of the price | Saved anew, it's |
+   |-|-|-|-|-|-|-|
+   | 100000.01 | 100000 | 2028-02-29 | 0.01 | `solved` at 2.04e-8 | 1.8e-8 | `solved` at 0 |
+   | 100 | 100 | 2028-01-28 | 2.1316282072803006e-14 | `solved` at 3.45e-16, and `firm` | 0.38 | `unconverged` |
+
+   The right answers are in the last column. SPEC.md and rule 3 of NOTES.md say that a stored volatility reprices its
+   quote within the tolerance, which is 1e-9, and README.md's section on upgrading makes no exception. The errors are
+   by the 100-digit pricer in test/exact_prices.py. `POST /marks` also marks a position from the second quote, where
+   it should say `no_firm_quotes`. A `PATCH` of `{}` corrects either quote, but nothing says which ones need it.
+
+   It takes a book from before 92329a4, and a price that's hard for floats: none of 1,000 ordinary quotes in cents
+   missed. The ticket for marks said that a saved quote's status and volatility don't change, so whoever fixes this
+   has to weigh that against rule 3.
+2. **An export doesn't protect an underlying that looks like a date.** Save a quote on `DEC27` or `MAR12`, as a
+   futures month might be named, and ask for `GET /quotes.csv`. The cell should be `'DEC27`, since README.md says that
+   an underlying which a spreadsheet would alter "is written with a `'` in front". It's plain `DEC27`. So are `SEP2`,
+   `Mar-27` and `DEC 27`, while `0700`, `1E5` and `3-4` get their `'`. I saw the cells, but had no spreadsheet to open
+   them in. That such a code is read as a date is from `stet doc csv.Writer.for_people`, whose example is `MAR12`.
+
+### Also tried, with nothing wrong
+- Upgrades from e579568 and be9dab5, with their sessions, keys, saved filters, extreme quotes and retries. An upgrade
+  of 200,000 quotes that was killed three times and then run by two copies at once, and a handover from the old admin.
+- Two copies on one database: 20 callers saving and fixing while batches arrived, one idempotency key at both, and an
+  analyst shut out at one and tried at the other.
+- Database connections cut amid 80 batches, whose retries saved each once. Cut amid an export, they broke the
+  download, also over HTTP/1.0.
+- The slow marks that the review above saw once. I couldn't bring them back: 1,000 took about 0.1 s on three shapes of
+  growing book with stale statistics, and on a million quotes over 250 days, mostly of one underlying.
+- Filters with numbers and dates at their limits, odd saved filters, odd fixes, and a run of wrong passwords.
+
+Not counted: an export that its client drops can go on running in Postgres for some seconds after its turn has ended.
+One analyst who asked for a filter of 130 `like`s and hung up, three to ten times a second, had about 50 queries running
+on 1.6 million quotes, though the service has 16 connections and Postgres allowed 100. Others were still answered within
+a second. It didn't happen with a plain export, or with searches.
+
+The six questions above are still open, and I have none to add.
