@@ -11,6 +11,12 @@ pub fn with_server(scene: fn()) {
   test_db.run(main.main, database.Migrations.steps, settings: admin_settings("admin"), scene)
 }
 
+// Starts on the database of a release that had only the first few migrations, and saved `rows`.
+pub fn with_old_database(migration_count: Size, rows: Sql, scene: fn()) {
+  steps = database.Migrations.steps[..migration_count]
+  test_db.run(main.main, steps, settings: admin_settings("admin"), inserts: [rows], scene)
+}
+
 // Starts on the quotes of `fill_zed_book`, as the last release without vegas saved them.
 pub fn with_old_zed_book(scene: fn()) {
   rows: Sql = """
@@ -27,8 +33,7 @@ pub fn with_old_zed_book(scene: fn()) {
       ('call', 200, '2028-02-29', 0, 'solved', 0, null, 0, 100, 0)) saved
     """
 
-  steps = database.Migrations.steps[..10]
-  test_db.run(main.main, steps, settings: admin_settings("admin"), inserts: [rows], scene)
+  with_old_database(10, rows, scene)
 }
 
 // Leaves rows as an earlier release did, and this one wouldn't.
