@@ -17,6 +17,12 @@ pub fn with_old_database(migration_count: Size, rows: Sql, scene: fn()) {
   test_db.run(main.main, steps, settings: admin_settings("admin"), inserts: [rows], scene)
 }
 
+// The same with no rows, where the scene writes its own and then starts the server.
+pub fn before_upgrade(migration_count: Size, scene: fn()) {
+  steps = database.Migrations.steps[..migration_count]
+  test_db.run(main.main, steps, autostart: false, settings: admin_settings("admin"), scene)
+}
+
 // Starts on the quotes of `fill_zed_book`, as the last release without vegas saved them.
 pub fn with_old_zed_book(scene: fn()) {
   rows: Sql = """

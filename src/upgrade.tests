@@ -1,6 +1,12 @@
+import json
 import sql { Sql }
-import server/scenarios { TestClient, start }
-import ./desk { new_analyst, with_old_database }
+import server/scenarios { TestClient, anonymous, start, wait_for }
+import server/test_db
+import ./book { Quote }
+import ./desk { before_upgrade, new_analyst, with_old_database, with_tick, write_as_old_release }
+import ./pricing { Curve }
+import ./samples { Market }
+import ./terms { Terms }
 
 with scenarios
 
@@ -64,5 +70,89 @@ test "an upgrade replaces the first release's wrong volatilities, and keeps its 
     expect_mended_book(ann)
     start([])
     expect_mended_book(ann)
+  })
+}
+
+// What an old release's volatility was, as a multiple of the true one.
+table Slip   | factor: F64? {
+  exact      | 1.0
+  last_digit | 1.000000000000001
+  slight     | 1.0000000003
+  small      | 1.0000001
+  large      | 1.38
+  zero       | 0.0
+  gave_up    | none
+}
+
+data OldQuote { market: Market, slip: Slip, has_fine_tick: Bool }
+type OldQuotes = List<OldQuote> where it.size <= 12
+
+fn OldQuote.tick(self) -> F64 {
+  if @has_fine_tick { 0.0001 } else { 0.25 }
+}
+
+fn OldQuote.volatility(self) -> F64? { @slip.factor.map(factor => factor * @market.volatility()) }
+
+fn OldQuote.terms(self) -> Terms {
+  curve = Curve.of(@market.quoted_at(0.0))
+  @market.quoted_at(min(curve.price_at(@market.volatility()), curve.upper_bound))
+}
+
+fn OldQuote.insert(self, id: Int) {
+  (terms, curve, volatility) = (@terms(), Curve.of(@terms()), @volatility())
+  (status, reason, vega): (Str, Str?, F64?) = if volatility is none {
+    ("unconverged", "iteration_limit", none)
+  } else {
+    ("solved", none, 0.1)
+  }
+
+  write_as_old_release("""
+    insert into quote (
+      id, underlying, kind, strike, expiry, quoted_on, spot, rate, dividend_yield, price,
+      status, volatility, reason, lower_bound, upper_bound, iterations, tick, vega, firm)
+    values (
+      {id}, {terms.underlying}, {terms.kind}, {terms.strike}, {terms.expiry}, {terms.quoted_on},
+      {terms.spot}, {terms.rate}, {terms.dividend_yield}, {terms.price}, {status}, {volatility}, {reason},
+      {curve.lower_bound}, {curve.upper_bound}, 100, {@tick()}, {vega}, {vega is not none and @has_fine_tick})
+    """)
+}
+
+fn wait_until_serving() {
+  wait_for(5m, () => anonymous().get("/healthz").end is :status(200))
+}
+
+// The textbook's formula judges each volatility. It has a rounding error of its own, so near the
+// tolerance, or for a price of a few cents, a quote may be either kept or solved again.
+test "whatever an old release saved, a right volatility stays, and a wrong one is solved again" (
+  old_quotes: OldQuotes,
+) {
+  set_time_limit(2m)
+  before_upgrade(last_unchecked_release, () => {
+    for i, saved in old_quotes { saved.insert(1000 + 7 * i) }
+    rows_before = test_db.rows("select xmin, * from quote order by id")
+    start([])
+    wait_until_serving()
+    rows_after = test_db.rows("select xmin, * from quote order by id")
+    expect rows_after.size == old_quotes.size
+
+    ann = new_analyst("ann")
+    for i, saved in old_quotes {
+      is_kept = rows_after[i] == rows_before[i]
+      terms = saved.terms()
+      volatility = saved.volatility() else {
+        expect is_kept
+        continue
+      }
+
+      error = (saved.market.textbook_price(max(volatility, 1e-15)) - terms.price).abs()
+      if error > 1.1e-9 * terms.price + 1e-300 { expect not is_kept }
+      if error < 0.9e-9 * terms.price and terms.price > 0.1 { expect is_kept }
+      if is_kept { continue }
+
+      quote = json.decode<Quote>(ann.get("/quotes/{1000 + 7 * i}").body)
+      anew =
+        json.decode<Quote>(ann.post("/quotes", with_tick(json.encode(terms), saved.tick())).body)
+      expect Quote { ..anew, id: quote.id } == quote
+    }
   })
 }

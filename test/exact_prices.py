@@ -1,7 +1,8 @@
 #!/usr/bin/env python3
 """Sends the built service quotes of each kind that's hard for floats, and reprices every volatility
 that it stores to 100 digits. The claims can't do that, since they share the service's formula.
-Each vega is checked in the same way, and again after the migration has worked it out for an old book."""
+Each vega is checked in the same way, and again after the migration has worked it out for an old book.
+Last, that book's volatilities are spoiled, and each has to reprice after an upgrade."""
 import csv, datetime, decimal, json, math, random
 from decimal import Decimal
 from desk import call, run_sql, running_service
@@ -151,6 +152,23 @@ def forget_firmness():
         delete from st_step where name ~ 'vega|firmness'""")
 
 
+def spoil_volatilities():
+    """Puts each off by up to a half, or by as little as its last digits, and makes one up where there's none."""
+    run_sql("""select setseed(0);
+        update quote set volatility = volatility * (1 + (random() - 0.5) * 10 ^ (-15 * random())) where id % 4 > 0;
+        update quote set status = 'solved', reason = null, vega = 0,
+          volatility = greatest(price, 1e-200) / upper_bound * sqrt(2 * pi() * 365 / (expiry - quoted_on))
+        where status = 'unconverged'""")
+
+
+def whole_book(token):
+    quotes, after = [], ""
+    while after is not None:
+        page = json.loads(call(f"/quotes?after={after}", token))
+        quotes, after = quotes + page["items"], page.get("next")
+    return quotes
+
+
 def misses(quote):
     price = Decimal(quote["price"])
     return abs(exact_price(quote, quote["volatility"]) - price) > TOLERANCE * price
@@ -179,6 +197,7 @@ with running_service() as token:
                 assert quote["price"] < max(least, 1e-300 * quote["spot"]), quote
 
     assert not wrong, wrong
+    solved_count = len(book)
 
 forget_firmness()
 with running_service() as token:
@@ -188,3 +207,11 @@ with running_service() as token:
         else:
             assert (row["vega"], row["firm"]) == ("", "false"), row
     assert not book
+
+spoil_volatilities()
+forget_firmness()
+with running_service() as token:
+    solved = [quote for quote in whole_book(token) if quote["status"] == "solved"]
+    missed = list(filter(misses, solved))
+    print(f"after an upgrade: {len(solved)} solved, of which {len(missed)} miss their price")
+    assert not missed and len(solved) >= solved_count, missed[:1]
