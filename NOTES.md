@@ -11,7 +11,7 @@
    that I'm shown are the ones that it was judged by.
 2. The search never loses the root: at every step the price error changes sign across the bracket.
 3. A volatility in the book reprices its quote, as that quote now stands, within the tolerance, by the exact
-   formula and not just by the service's floats.
+   formula and not just by the service's floats, whichever release saved it.
 4. A quote that doesn't converge is marked unconverged only after the iteration limit, and has no volatility.
 5. A batch is saved whole or not at all, and retrying it under its idempotency key doesn't save it twice.
    No well-formed quote keeps the rest of its batch from being saved.
@@ -55,6 +55,8 @@
 - Deleting a quote that a reply only showed as a `previous` doesn't stop that request from being retried.
 - A `tick` never changes a quote's status or volatility, and the price needn't be a multiple of it. A null one gets
   400, and a fix that leaves it out keeps it.
+- An upgrade also solves a quote again if its volatility may be right, but rounding leaves that in doubt. Its
+  `iterations` and bounds are then the new ones. It doesn't try again with a quote that has no volatility.
 - Once a database has vegas, a release from before them refuses to start on it, since its fixes would leave them stale.
 - A position's `quantity` may be a fraction or 0. One of 0 that can't be marked still makes `total` null.
 - A position that's `expired` or `out_of_range` is told so, whether or not there are firm quotes.

@@ -93,12 +93,17 @@ that quote sees the book's.
 
 The first start of a release with `previous` builds an index, which takes a few seconds for a million quotes.
 
-## Upgrading from a release without `vega`
+## Upgrading
 
-Stop the old copies of the service, and then start this one. It works out the vega of each saved quote before
-it serves, which takes about a minute for a million, and gives each a `tick` of 0.01. The old release can't
-start on that database again. A copy that's left running can't save a solved quote, and a fix through it
-would leave that quote's old vega.
+The first start on an earlier release's database checks every saved volatility before it answers anyone. If it
+can't be sure that one reprices its quote within the tolerance, that quote gets the solution, `vega` and `firm` that
+saving it anew would give, and may end up `unconverged`. Ids, terms, ticks and all other quotes stay as they are. If
+that start is interrupted, the next one finishes the job, and later ones skip it.
+
+**From a release without `vega`,** stop the old copies of the service first. This one works out the vega of each
+saved quote before it serves, which takes about a minute for a million, and gives each a `tick` of 0.01. The old
+release can't start on that database again. A copy that's left running can't save a solved quote, and a fix through
+it would leave that quote's old vega, beside a volatility that hasn't been checked.
 
 ## Handing over to a new admin
 
@@ -208,7 +213,10 @@ These are proved of the book:
   all of the above is true of it. A batch is one insert, with the terms that were given, in their order.
 - Each of those quotes has the `vega` that the service's formula gives for its own terms and volatility. That's 0
   at a volatility of 0, and null without one. It's `firm` exactly when that is at least its `tick`.
-- Only `add_all`, `revise` and `remove` in src/book.stet are given the book to write to. That rests on
+- Of the quotes that an upgrade reads, it saves exactly those whose volatility fails the service's check. Each then
+  has the solution of its own terms, and keeps its id, terms and tick. The service doesn't listen until that step
+  has returned. That the step reads every quote, and is skipped only once it has, is only tested.
+- Only `add_all`, `revise`, `remove` and `recheck_after` in src/book.stet are given the book to write to. That rests on
   src/access.stet giving everything else a read-only view. `add_all` inserts once, and `revise` saves once.
 
 These are proved of each mark. Finding its quotes, and passing its position's terms to the formula, are only tested.
@@ -241,7 +249,7 @@ These are only tested:
 - That the computed prices and bounds are Black-Scholes-Merton's, against 80-digit references and two
   separate pricers.
 - That a stored volatility reprices its quote by the exact formula. The service's check allows for its own
-  rounding, and the tests reprice quotes that are hard for floats to 100 digits.
+  rounding, and the tests reprice quotes that are hard for floats to 100 digits, both new and after an upgrade.
 - That `vega` is the formula's slope, against 100-digit references. That covers the vegas that the upgrade gives
   to old quotes, which are worked out in SQL and may differ from the service's in their last digits.
 - That a mark's quotes are firm and of its underlying and day, and that it follows the three steps, against a

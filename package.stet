@@ -7,5 +7,5 @@ limits src/main.stet
 
   // One file says which rows a statement can reach. Plain SQL can reach any.
   only src/access may use server/tables
-  only src/book may use src/access.writable_book
+  only src/book may use src/access.writable_book, src/access.book_to_upgrade
   nobody may use db.unchecked

@@ -56,6 +56,15 @@ pub fn book(_: SignedIn<Text>) -> sql.Rows<Quotes> { Quotes.rows().read_only() }
 // package.stet lets only book.stet call this.
 pub fn writable_book(_: SignedIn<Text>) -> sql.Writable<Quotes, sql.Everyone> { Quotes.rows() }
 
+// An upgrade has no caller. package.stet lets only book.stet call this too.
+pub fn book_to_upgrade() -> sql.Writable<Quotes, sql.Everyone> { Quotes.rows() }
+
+// One row, which says whether the book still has to be checked.
+pub type VolatilityCheck {}
+VolatilityCheck is tables.Shared { name = "volatility_check" }
+
+pub fn volatility_check() -> sql.Writable<VolatilityCheck, sql.Everyone> { VolatilityCheck.rows() }
+
 pub type SavedFilters {}
 
 SavedFilters is tables.OfMember {

@@ -223,6 +223,55 @@ pub fn revise(
   after
 }
 
+spec fn may_miss_its_price(quote: Quote) -> Bool {
+  quote.solution.value.volatility is some(volatility)
+    and not solver.reprices(quote.terms.value, volatility)
+}
+
+// Solves again each of the next 1,000 quotes whose volatility can't be vouched for, and leaves the
+// others unwritten. Returns the last one's id, or none at the end of the book.
+pub fn recheck_after(edit tx: Tx, after_id: Int) -> Int? {
+  claim before Tx.save<Quotes, sql.Everyone, Quote>(_, _, was, now) {
+    may_miss_its_price(was)
+      and is_up_to_date(now)
+      and now.id == was.id
+      and identical(now.terms, was.terms)
+      and now.firmness.value.tick == was.firmness.value.tick
+  }
+
+  // None of those that were read is passed over.
+  claim if succeeds {
+    any Tx.all<Quote>(_, _) returned found {
+      every quote in found {
+        if may_miss_its_price(quote) {
+          any Tx.save<Quotes, sql.Everyone, Quote>(_, _, was, _) returned _ {
+            identical(was, quote)
+          }
+        }
+      }
+    }
+  }
+
+  claim never uses Db.write except [Tx.save]
+
+  rows = access.book_to_upgrade()
+  quotes = tx.all<Quote>("select * from {rows} where id > {after_id} order by id limit 1000")
+  for at, stored in quotes {
+    invariant every quote in quotes[..at] {
+      if may_miss_its_price(quote) {
+        any Tx.save<Quotes, sql.Everyone, Quote>(_, _, was, _) returned _ { identical(was, quote) }
+      }
+    }
+
+    volatility = stored.solution.value.volatility else continue
+    if not solver.vouches_for(stored.terms.value, volatility) {
+      tx.save(rows, stored, solved_quote(stored.id, stored.submission()))
+    }
+  }
+
+  quotes.last().map(last => last.id.value)
+}
+
 pub fn remove(edit tx: Tx, caller: SignedIn<Text>, id: Id<Quotes>) {
   tx.must_change("delete from {access.writable_book(caller)} where id = {id}")
 }

@@ -172,5 +172,13 @@ pub Migrations is db.Schema {
           on quote (underlying, kind, strike, expiry, quoted_on, id)
         """,
     ),
+    // upgrade.stet does the check. The builds that can still start save only what it would pass.
+    db.step(
+      "create_volatility_check",
+      """
+        create table volatility_check (is_due boolean not null);
+        insert into volatility_check values (true)
+        """,
+    ).ignorable(),
   ]
 }

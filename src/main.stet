@@ -4,8 +4,8 @@
 // A quote's terms (terms.stet) give a price curve (pricing.stet), which solver.stet searches.
 // book.stet saves the result, access.stet says who reaches which rows, and database.stet has the
 // tables. previous.stet finds the same option's earlier quote, and surface.stet a position's
-// volatility from the quotes around it. turns.stet shares the database out among analysts, and the
-// other modules are routes.
+// volatility from the quotes around it. upgrade.stet checks what earlier releases solved,
+// turns.stet shares the database out among analysts, and the other modules are routes.
 // NOTES.md lists the rules that must always hold.
 
 import cores
@@ -30,11 +30,19 @@ import ./quotes
 import ./saved_filters
 import ./script_keys
 import ./search
+import ./upgrade
 
-// Only three functions change the book, and the two that save a quote prove that its solution is
+// Only four functions change the book, and the three that save a quote prove that its solution is
 // up to date. Have a new route call those, or give its write the same claims before you list it.
 claim never uses access.writable_book except [book.add_all, book.revise, book.remove]
-claim never uses tables.Shared.rows except [access.book, access.writable_book]
+claim never uses access.book_to_upgrade except [book.recheck_after]
+
+claim never uses tables.Shared.rows except [
+  access.book,
+  access.writable_book,
+  access.book_to_upgrade,
+  access.volatility_check,
+]
 
 claim never uses Db.write except [
   book.add_all,
@@ -42,7 +50,11 @@ claim never uses Db.write except [
   book.remove,
   saved_filters.add_filter,
   saved_filters.delete_filter,
+  upgrade.recheck_volatilities,
 ]
+
+// Nobody is answered from a book that hasn't been checked.
+claim before http.serve { upgrade.recheck_volatilities returned _ }
 
 // These two wait for the caller's turn. Have a new route that searches the book call them.
 claim never uses db_query.Query.page except [search.Search.page]
@@ -73,6 +85,7 @@ fn main() {
   // handler has checked is still true when it commits.
   var opened = db.open_from_settings(db.all_serializable())
   opened.migrate<database.Migrations>()
+  with Db = opened { upgrade.recheck_volatilities() }
 
   account.reserve_hash_memory()
   session.bearer_only()

@@ -19,6 +19,13 @@ pub spec fn reprices(terms: Terms, volatility: F64) -> Bool {
   Curve.of(terms).worst_error(volatility, terms.price) <= 1e-9 * terms.price
 }
 
+// Puts a volatility from anywhere to the test that the search's own have passed.
+pub fn vouches_for(terms: Terms, volatility: F64) -> Bool {
+  claim result == reprices(terms, volatility)
+
+  is_close(Curve.of(terms), terms.price, volatility)
+}
+
 pub spec fn has_expired(terms: Terms) -> Bool {
   terms.expiry.day_number() <= terms.quoted_on.day_number()
 }

@@ -149,7 +149,8 @@ def check_firmness(quote, vega, firm):
 def forget_firmness():
     """Leaves the database as it was before quotes had a vega."""
     run_sql("""alter table quote drop column tick, drop column vega, drop column firm;
-        delete from st_step where name ~ 'vega|firmness'""")
+        drop table volatility_check;
+        delete from st_step where name ~ 'vega|firmness|volatility_check'""")
 
 
 def spoil_volatilities():
