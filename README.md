@@ -98,7 +98,8 @@ The first start of a release with `previous` builds an index, which takes a few 
 The first start on an earlier release's database checks every saved volatility before it answers anyone. If it
 can't be sure that one reprices its quote within the tolerance, that quote gets the solution, `vega` and `firm` that
 saving it anew would give, and may end up `unconverged`. Ids, terms, ticks and all other quotes stay as they are. If
-that start is interrupted, the next one finishes the job, and later ones skip it.
+that start is interrupted, the next one finishes the job, and later ones skip it. A million quotes take under half
+a minute, or about five minutes if every one has to be solved again.
 
 **From a release without `vega`,** stop the old copies of the service first. This one works out the vega of each
 saved quote before it serves, which takes about a minute for a million, and gives each a `tick` of 0.01. The old
@@ -250,6 +251,7 @@ These are only tested:
   separate pricers.
 - That a stored volatility reprices its quote by the exact formula. The service's check allows for its own
   rounding, and the tests reprice quotes that are hard for floats to 100 digits, both new and after an upgrade.
+- That an upgrade of a million quotes finishes after it's killed, and when three copies run it at once.
 - That `vega` is the formula's slope, against 100-digit references. That covers the vegas that the upgrade gives
   to old quotes, which are worked out in SQL and may differ from the service's in their last digits.
 - That a mark's quotes are firm and of its underlying and day, and that it follows the three steps, against a

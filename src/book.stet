@@ -229,7 +229,8 @@ spec fn may_miss_its_price(quote: Quote) -> Bool {
 }
 
 // Solves again each of the next 1,000 quotes whose volatility can't be vouched for, and leaves the
-// others unwritten. Returns the last one's id, or none at the end of the book.
+// others as they are. It locks them all, so no fix can come between reading one and saving it.
+// Returns the last one's id, or none at the end of the book.
 pub fn recheck_after(edit tx: Tx, after_id: Int) -> Int? {
   claim before Tx.save<Quotes, sql.Everyone, Quote>(_, _, was, now) {
     may_miss_its_price(was)
@@ -255,7 +256,8 @@ pub fn recheck_after(edit tx: Tx, after_id: Int) -> Int? {
   claim never uses Db.write except [Tx.save]
 
   rows = access.book_to_upgrade()
-  quotes = tx.all<Quote>("select * from {rows} where id > {after_id} order by id limit 1000")
+  quotes =
+    tx.all<Quote>("select * from {rows} where id > {after_id} order by id limit 1000 for update")
   for at, stored in quotes {
     invariant every quote in quotes[..at] {
       if may_miss_its_price(quote) {

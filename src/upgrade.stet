@@ -19,7 +19,9 @@ pub fn recheck_volatilities() {
       fail error.stopped("the saved volatilities aren't all checked")
     }
 
-    after_id = db.transaction(tx => book.recheck_after(edit tx, after_id)) else break
+    // Postgres remembers what serializable transactions have read, and runs out of room for that
+    // when several copies go through the book at once.
+    after_id = db.read_committed(tx => book.recheck_after(edit tx, after_id)) else break
   }
 
   _ = db.execute("update {access.volatility_check()} set is_due = false")

@@ -1,6 +1,6 @@
 import json
 import sql { Sql }
-import server/scenarios { TestClient, anonymous, start, wait_for }
+import server/scenarios { TestClient, anonymous, checkpoint, start, wait, wait_for }
 import server/test_db
 import ./book { Quote }
 import ./desk { before_upgrade, new_analyst, with_old_database, with_tick, write_as_old_release }
@@ -154,5 +154,39 @@ test "whatever an old release saved, a right volatility stays, and a wrong one i
         json.decode<Quote>(ann.post("/quotes", with_tick(json.encode(terms), saved.tick())).body)
       expect Quote { ..anew, id: quote.id } == quote
     }
+  })
+}
+
+// Of these 1,002 quotes, which take two transactions, numbers 1, 1,000 and 1,001 are wrong.
+const two_pages: Sql = """
+  insert into quote (
+    underlying, kind, strike, expiry, quoted_on, spot, rate, dividend_yield, price,
+    status, volatility, lower_bound, upper_bound, iterations, vega, firm)
+  select 'TINY', 'call', 100, '2028-01-28', '2027-03-01', 100, 0, 0,
+    case when number % 1000 < 2 then 2.1316282072803006e-14 else 0 end, 'solved',
+    case when number % 1000 < 2 then 3.4483010898131853e-16 else 0 end, 0, 100, 2, 0, false
+  from generate_series(1, 1002) number
+  """
+
+test "an upgrade that's interrupted is finished by the next start, and skipped by later ones" {
+  set_time_limit(5m)
+  before_upgrade(last_unchecked_release, () => {
+    write_as_old_release("{two_pages}")
+    first = checkpoint()
+    simulate(() => {
+      start([])
+      wait(2s)
+    })
+
+    // A start that loses its database gives up, and whoever runs the service starts it again.
+    if first.exit_codes().has(1) { start([]) }
+    wait_until_serving()
+    expect test_db.rows("select id from quote where status = 'unconverged' order by id")
+      == [["1"], ["1000"], ["1001"]]
+
+    since = checkpoint()
+    start([])
+    wait_until_serving()
+    expect not since.was_logged("checking the saved volatilities")
   })
 }
