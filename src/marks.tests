@@ -121,7 +121,7 @@ test "an option that's all but worthless never has a negative price" {
 }
 
 fn unmarked(reason: Str) -> Text {
-  `{"volatility":null,"price":null,"value":null,"quotes":[],"extrapolated":false,"reason":"`
+  `{"volatility":null,"price":null,"value":null,"quotes":[],"stale":[],"extrapolated":false,"reason":"`
     + reason
     + `"}`
 }
@@ -216,6 +216,60 @@ test "a script's key can't ask for marks" {
   with_zed_book(ann => {
     expect ask(new_script(ann).0, [held()]).status() == 401
     expect ask(anonymous(), [held()]).status() == 401
+  })
+}
+
+// A call on YAK with a year to run, quoted on a day of March.
+fn yak(day: Int, spot: F64, price: F64 = 10.4506, strike: Int = 100) -> Text {
+  zed("call", strike, price)
+    .replace("ZED", "YAK")
+    .replace("03-01", "03-0{day}")
+    .replace(`"spot":100`, "\"spot\":{spot}")
+}
+
+fn held_yak(strike: Str = "100") -> Text {
+  held([("underlying", `"YAK"`), ("spot", "103"), ("strike", strike)])
+}
+
+// Saves quotes 1 to 3. The spot has moved since quote 1, and quote 2's price hasn't.
+fn with_stale_yak(scene: fn(TestClient)) {
+  with_server(() => {
+    ann = new_analyst("ann")
+    for quote in [yak(1, 100.0), yak(2, 103.0), yak(2, 103.0, 7.5, 110)] {
+      expect ann.post("/quotes", quote).status() == 201
+    }
+
+    scene(ann)
+  })
+}
+
+fn with_warning(reply: Reply, place: Int = 0) -> Text {
+  "{shown(reply, place)}, stale {reply.json_at("marks.{place}.stale")}"
+}
+
+test "a mark names those of its quotes whose price stayed put while the spot moved" {
+  with_stale_yak(ann => {
+    yaks = [held_yak(), held_yak("105"), held_yak("110")]
+    reply = ask(ann, yaks + [held_yak().replace("YAK", "GNU")], "2027-03-02")
+    expect with_warning(reply, 0) == "0.1439 from [2], stale [2]"
+    expect with_warning(reply, 1) == "0.1724 from [2,3], stale [2]"
+    expect with_warning(reply, 2) == "0.2010 from [3], stale []"
+    expect reply.json_at("marks.3") == unmarked("no_firm_quotes")
+    expect rounded_at(ask(ann, yaks, "2027-03-02"), "total") == "26.5747"
+    expect with_warning(ask(ann, [held_yak()])) == "0.2000 from [1], stale []"
+  })
+}
+
+test "the warning follows fixes to a quote and to the one before it" {
+  with_stale_yak(ann => {
+    for (id, fix, expected) in [
+      (1, `{"spot":103}`, "0.1439 from [2], stale []"),
+      (1, `{"spot":100}`, "0.1439 from [2], stale [2]"),
+      (2, `{"price":12.40}`, "0.1993 from [2], stale []"),
+    ] {
+      expect ann.patch("/quotes/{id}", fix).status() == 200
+      expect with_warning(ask(ann, [held_yak()], "2027-03-02")) == expected
+    }
   })
 }
 
