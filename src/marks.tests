@@ -481,3 +481,91 @@ test "a reply sees the book at one moment, while quotes are being saved" {
     }
   })
 }
+
+// There are few options, days, prices and spots, so that a quote often repeats an earlier one's.
+// Some differ only in their last digit, and at a spot of 150 a call is rejected.
+type Pick = Int where 0 <= it <= 2
+type Twist = usual | put | other_expiry | other_name
+data Sighting { twist: Twist, strike: Pick, day: Pick, spot: Pick, price: Pick }
+type Sightings = List<Sighting> where it.size <= 60
+
+fn Sighting.submission(self) -> Text {
+  spot = [100.0, 100.00000000000001, 150.0][@spot]
+  quote = yak(1 + @day, spot, [20.0, 20.000000000000004, 21.0][@price], 95 + 10 * @strike)
+  match @twist {
+    :usual => quote
+    :put => quote.replace("call", "put")
+    :other_expiry => quote.replace("2028-02-29", "2028-06-01")
+    :other_name => quote.replace("YAK", "GNU")
+  }
+}
+
+// The rule as README.md words it, from what opening the quote shows.
+fn looks_stale(quote: Reply) -> Bool {
+  quote.json_at("previous") != "null"
+    and quote.json_at("previous.price") == quote.json_at("price")
+    and quote.json_at("previous.spot") != quote.json_at("spot")
+}
+
+// Returns how many warnings there were.
+fn expect_plain_warnings(ann: TestClient, sightings: [Sighting]) -> Int {
+  expect ann.post("/quotes/bulk", batch_of(sightings.map(seen => seen.submission()))).status()
+    == 201
+  is_stale = List.filled_by(sightings.size, i => looks_stale(ann.get("/quotes/{i + 1}")))
+  var positions = List<Text>(), warnings = 0
+  for strike in 90..=120 by 5 {
+    position = held_yak("{strike}")
+    positions.append([position.replace("2028-02-29", "2028-04-01"), position.replace("YAK", "GNU")])
+    positions.push(position)
+  }
+
+  for day in 1..=3 {
+    reply = ask(ann, positions, "2027-03-0{day}")
+    for i in 0..positions.size {
+      used = json.decode<List<Int>>(reply.json_at("marks.{i}.quotes"))
+      expect reply.json_at("marks.{i}.stale") == json.encode(used.filter(id => is_stale[id - 1]))
+      warnings += reply.int_at("marks.{i}.stale.size")
+    }
+  }
+
+  warnings
+}
+
+test "a mark's stale quotes are just those that look stale when they're opened" (
+  sightings: Sightings,
+) {
+  set_time_limit(5m)
+  with_server(() => { _ = expect_plain_warnings(new_analyst("ann"), sightings) })
+}
+
+test "a mark's stale quotes are just those that look stale, when most quotes have rivals" {
+  set_time_limit(2m)
+  var rng = random.new(each(1, 2, 3))
+  sightings = List.filled_by(150, _ => Sighting {
+    twist: Twist.all[rng.below(4)],
+    strike: rng.below(3),
+    day: rng.below(3),
+    spot: rng.below(3),
+    price: rng.below(2),
+  })
+
+  with_server(() => expect expect_plain_warnings(new_analyst("ann"), sightings) > 0)
+}
+
+// Each batch has both days at a price of its own. So the later quote is stale at every moment, and
+// wouldn't seem so beside another batch's earlier one.
+test "a warning is from the same moment as its mark, while quotes are being saved" {
+  set_time_limit(5m)
+  with_stale_yak(ann => {
+    bo = new_analyst("bo")
+    replies = simulate(only: [], () => tasks.map_index(6, i => {
+      if i % 2 == 1 { return ask(ann, [held_yak()], "2027-03-02") }
+      bo.post("/quotes/bulk", batch_of([yak(1, 100.0, F64(11 + i)), yak(2, 103.0, F64(11 + i))]))
+    }))
+
+    for i in 1..6 by 2 {
+      expect replies[i - 1].status() == 201 and replies[i].int_at("marks.0.quotes.size") == 1
+      expect replies[i].json_at("marks.0.stale") == replies[i].json_at("marks.0.quotes")
+    }
+  })
+}
