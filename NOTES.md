@@ -27,7 +27,8 @@
     firm, and of its underlying and day.
 13. One reply of marks sees the book at one moment, and asking for it saves nothing.
 14. A `previous` is a real quote of the same option, from an earlier day.
-15. Showing a `previous` changes nothing that's saved, and no mark.
+15. Showing a `previous` changes nothing that's saved, and nothing in a mark but its `stale`.
+16. A mark's `stale` has exactly those of its quotes that are stale, at the moment that the rest of the reply sees.
 
 ## Other rules
 - Options are European, under Black-Scholes-Merton. Time is in whole days, so an option that expires on the day

@@ -45,8 +45,10 @@ Save the day's quotes, see which are firm, and send the positions. This goes on 
 Nothing is saved. With its numbers rounded, the reply is:
 
     {"marks": [
-      {"volatility": 0.2, "price": 10.4506, "value": 104.506, "quotes": [2], "extrapolated": false, "reason": null},
-      {"volatility": 0.25, "price": 3.7514, "value": -18.757, "quotes": [2, 3], "extrapolated": false, "reason": null}],
+      {"volatility": 0.2, "price": 10.4506, "value": 104.506, "quotes": [2], "stale": [],
+       "extrapolated": false, "reason": null},
+      {"volatility": 0.25, "price": 3.7514, "value": -18.757, "quotes": [2, 3], "stale": [],
+       "extrapolated": false, "reason": null}],
      "total": 85.749}
 
 A position may also have a `dividend_yield`, and its `quantity` is from -1e12 to 1e12. Its volatility comes
@@ -63,8 +65,12 @@ only from the firm quotes of its underlying whose `quoted_on` is `on`:
 `price` is at that volatility, on the position's own terms as of `on`, and `value` is price times quantity.
 `quotes` has the ids that were used, and `extrapolated` is true if step 2 or 3 went beyond them all.
 
-A position that can't be marked has null numbers, no quotes and a `reason`. That's `expired` or `out_of_range`,
-as for a quote, or else `no_firm_quotes`. The others are still marked, but `total` is null.
+`stale` has those of its `quotes`, in the same order, whose `previous` (see below) has exactly the same `price` and
+a different `spot`. It's only a warning, and those quotes are still used. **It can flag a price which rightly stayed
+put, and it misses a stale one whose spot didn't move either.**
+
+A position that can't be marked has null numbers, empty `quotes` and `stale`, and a `reason`. That's `expired` or
+`out_of_range`, as for a quote, or else `no_firm_quotes`. The others are still marked, but `total` is null.
 
 ## Spotting a stale price
 
@@ -85,7 +91,8 @@ and with its numbers rounded, the reply is:
 - That one counts whoever saved it, even in the same batch, and whatever its status. If it wasn't solved, its
   `volatility` is null.
 - It isn't saved, so opening a quote shows what the book has now. A retry repeats its first reply.
-- You can't send it, or filter or sort by it, and lists, exports and marks don't have it.
+- You can't send it, or filter or sort by it, and lists, exports and marks don't have it. A mark from quote 5 has
+  `"stale": [5]`.
 
 **A script's key can't read the book, so its `previous` comes only from the batch that it sent.** There, null
 doesn't mean that the book has no earlier quote, and the book may have a later one than is shown. An analyst who opens
@@ -225,6 +232,8 @@ These are proved of each mark. Finding its quotes, and passing its position's te
   that it names. Where it falls between them is only tested.
 - It's `expired` or `out_of_range` exactly when a quote would be, and is otherwise marked if any quote was found.
 - Its price is the formula's at that volatility, or 0 if rounding took that below 0. Its value is price times quantity.
+- Its `stale` has each of its quotes that was found to be stale, and no other. Telling which are, and their order,
+  is only tested.
 - An unmarked position has no numbers and no quotes, and isn't extrapolated.
 - `total` is null exactly when a position is unmarked. That it's otherwise the sum of the values is only tested.
 
@@ -256,8 +265,9 @@ These are only tested:
   to old quotes, which are worked out in SQL and may differ from the service's in their last digits.
 - That a mark's quotes are firm and of its underlying and day, and that it follows the three steps, against a
   plain model on generated books.
-- That a reply of marks sees one moment while quotes are saved, and that 1,000 positions take under two seconds
-  with a million quotes in the book.
+- That a mark's `stale` agrees with the `previous` that opening each of its quotes shows, on generated books.
+- That a reply of marks sees one moment while quotes are saved, its `stale` included, and that 1,000 positions take
+  under two seconds with a million quotes in the book.
 - That a `previous` is the book's latest earlier quote, against a plain model after generated adds, fixes and deletes.
 - That a batch of 1,000 takes under two seconds with a million quotes in the book, and that batches which are sent
   at once don't make each other start again.

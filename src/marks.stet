@@ -55,6 +55,7 @@ data Mark {
   price: F64? = none,
   value: F64? = none,
   quotes: List<Int> = [],
+  stale: List<Int> = [],
   extrapolated: Bool = false,
   reason: Reason? = none,
 }
@@ -79,11 +80,21 @@ data Neighbor is Row { place: Int, point: Point }
 // For each position, the firm quotes of its underlying and day that are nearest to it: an expiry on
 // each side, and at each of those a strike on each side. Each is one look in `firm_quote_by_place`,
 // however large the book is, and they're all in one statement, which sees the book at one moment.
+// It also looks once in `quote_by_option` for each one's previous quote, as
+// `previous.latest_before` does.
 fn quotes_around(caller: SignedIn<Text>, portfolio: Portfolio) -> List<List<Point>> {
   (on, positions) = (portfolio.on, portfolio.positions)
   firm = access.book(caller).where("firm and quoted_on = {on}")
   neighbors = db.all<Neighbor>("""
-    select held.place, best.id, term.expiry - {on}::date as days, smile.strike, best.volatility
+    select held.place, best.id, term.expiry - {on}::date as days, smile.strike, best.volatility,
+      exists (select from (select quote.* from {access.book(caller)}
+          where (quote.underlying, quote.kind, quote.strike, quote.expiry, quote.quoted_on)
+            < (held.underlying, best.kind, smile.strike, term.expiry, {on}::date)
+          order by quote.underlying desc, quote.kind desc, quote.strike desc, quote.expiry desc,
+            quote.quoted_on desc, quote.id desc limit 1) earlier
+        where (earlier.underlying, earlier.kind, earlier.strike, earlier.expiry)
+            = (held.underlying, best.kind, smile.strike, term.expiry)
+          and earlier.price = best.price and earlier.spot <> best.spot) as is_stale
     from unnest(
         {positions.map(position => position.underlying)}::text[],
         {positions.map(position => position.expiry)}::date[],
@@ -106,7 +117,7 @@ fn quotes_around(caller: SignedIn<Text>, portfolio: Portfolio) -> List<List<Poin
         where quote.underlying = held.underlying and quote.expiry = term.expiry and quote.strike >= held.strike
         order by quote.strike limit 1)) smile,
     -- Of those at one place, a quote that's out of the money counts first, and then the latest.
-    lateral (select quote.id, quote.volatility from {firm}
+    lateral (select quote.id, quote.kind, quote.spot, quote.price, quote.volatility from {firm}
       where quote.underlying = held.underlying and quote.expiry = term.expiry and quote.strike = smile.strike
       order by (quote.kind = 'put') = (quote.strike < quote.spot) desc, quote.id desc limit 1) best
     where best.volatility is not null
@@ -149,6 +160,15 @@ fn mark(position: Position, on: Day, around: [Point]) -> Mark {
       })
   }
 
+  // It warns of each stale quote that it names, and of no other.
+  claim every id in result.stale {
+    result.quotes.has(id) and any point in around { point.id == id and point.is_stale }
+  }
+
+  claim every point in around {
+    if point.is_stale and result.quotes.has(point.id) { result.stale.has(point.id) }
+  }
+
   days = position.expiry.day_number() - on.day_number()
   if days <= 0 { return Mark { reason: :expired } }
   curve = Curve.of(position.terms_on(on))
@@ -158,11 +178,13 @@ fn mark(position: Position, on: Day, around: [Point]) -> Mark {
 
   // Rounding can leave an option that's all but worthless a last digit or so under 0.
   price = max(curve.price_at(found.volatility), 0.0)
+  quotes = found.used.map(point => point.id).sorted()
   Mark {
     volatility: found.volatility,
     price,
     value: price * position.quantity,
-    quotes: found.used.map(point => point.id).sorted(),
+    quotes,
+    stale: quotes.filter(id => around.any(point => point.id == id and point.is_stale)),
     extrapolated: found.is_extrapolated,
   }
 }

@@ -112,7 +112,7 @@ test "a quote is used only while it's firm" {
 
 // Around these strikes, the formula's terms run out of digits on their way to 0.
 test "an option that's all but worthless never has a negative price" {
-  point = Point { id: 1, days: 1, strike: 100.0, volatility: 0.2 }
+  point = Point { id: 1, days: 1, strike: 100.0, volatility: 0.2, is_stale: false }
   for cents in 14_800..15_100 {
     position = json.decode<Position>(held([("strike", "{cents}e-2"), ("expiry", `"2027-03-02"`)]))
     expect mark(position, Date { year: 2027, month: 3, day: 1 }, [point]).price is some(least)

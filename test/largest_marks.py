@@ -1,6 +1,6 @@
 #!/usr/bin/env python3
 """Marks 1,000 positions from a book of a million quotes, and checks that it takes under two seconds.
-Each of 200 underlyings has 5,000 quotes, all on one day."""
+Each of 200 underlyings has 5,000 quotes, all on one day. Ten of them also have the day before's."""
 import datetime, json, random, time, urllib.error
 from desk import call, run_sql, running_service
 
@@ -30,6 +30,16 @@ def fill_book():
         from generate_series(0, 199) number, generate_series(30, 1500, 30) days, generate_series(50, 149) strike""")
 
 
+def add_day_before():
+    """Each has the same price as today's, and those with an even id had another spot."""
+    run_sql("""
+        insert into quote (underlying, kind, strike, expiry, quoted_on, spot, rate, dividend_yield, price,
+          status, volatility, lower_bound, upper_bound, iterations, vega, firm)
+        select underlying, kind, strike, expiry, quoted_on - 1, 99 + id % 2, rate, dividend_yield, price,
+          status, volatility, lower_bound, upper_bound, iterations, vega, firm
+        from quote where underlying < '010'""")
+
+
 def timed_marks(token, positions):
     began = time.monotonic()
     reply = json.loads(call("/marks", token, {"on": str(TODAY), "positions": positions}))
@@ -50,11 +60,14 @@ def status_at_size(token, size):
 
 with running_service() as token:
     fill_book()
+    add_day_before()
     for underlyings in [["007"] * 1000, [f"{i % 200:03}" for i in range(1000)]]:
         positions = [position(underlying) for underlying in underlyings]
         for held, mark in zip(positions, timed_marks(token, positions)):
             assert len(mark["quotes"]) == 4 and not mark["extrapolated"], (held, mark)
             assert abs(mark["volatility"] - held["strike"] * 0.002) < 1e-12, (held, mark)
+            stale = [quote for quote in mark["quotes"] if quote % 2 == 0 and held["underlying"] < "010"]
+            assert mark["stale"] == stale, (held, mark)
 
     unquoted = timed_marks(token, [position("\N{BANK}" * 64) for _ in range(1000)])
     assert all(mark["reason"] == "no_firm_quotes" for mark in unquoted)
