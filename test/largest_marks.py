@@ -40,6 +40,17 @@ def add_day_before():
         from quote where underlying < '010'""")
 
 
+def plan_while_small(token):
+    """Leaves the service's connections with the plans that Postgres makes for a book of a few quotes."""
+    run_sql("alter table quote set (autovacuum_enabled = false)")
+    quote = {"kind": "call", "expiry": "2028-02-29", "spot": 100, "rate": 0, "price": 25}
+    few = [quote | {"underlying": f"S{i}", "strike": 80 + i, "quoted_on": f"2027-03-0{1 + i}"} for i in range(2)]
+    call("/quotes/bulk", token, {"quotes": few})
+    run_sql("analyze quote")
+    for _ in range(30):
+        call("/marks", token, {"on": str(TODAY), "positions": [position("S1") for _ in range(1000)]})
+
+
 def timed_marks(token, positions):
     began = time.monotonic()
     reply = json.loads(call("/marks", token, {"on": str(TODAY), "positions": positions}))
@@ -59,9 +70,10 @@ def status_at_size(token, size):
 
 
 with running_service() as token:
+    plan_while_small(token)
     fill_book()
     add_day_before()
-    for underlyings in [["007"] * 1000, [f"{i % 200:03}" for i in range(1000)]]:
+    for underlyings in [["007"] * 1000, [f"{i % 200:03}" for i in range(1000)]] * 4:
         positions = [position(underlying) for underlying in underlyings]
         for held, mark in zip(positions, timed_marks(token, positions)):
             assert len(mark["quotes"]) == 4 and not mark["extrapolated"], (held, mark)
