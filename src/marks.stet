@@ -80,11 +80,11 @@ data Neighbor is Row { place: Int, point: Point }
 // For each position, the firm quotes of its underlying and day that are nearest to it: an expiry on
 // each side, and at each of those a strike on each side. Each is one look in `firm_quote_by_place`,
 // however large the book is, and they're all in one statement, which sees the book at one moment.
-// It also looks once in `quote_by_option` for each one's previous quote, as
-// `previous.latest_before` does.
+// It also looks once in `quote_by_option` for each one's previous quote. As in
+// `previous.latest_before`, a look asks for the next entry in its index, and not for equal columns.
 fn quotes_around(caller: SignedIn<Text>, portfolio: Portfolio) -> List<List<Point>> {
   (on, positions) = (portfolio.on, portfolio.positions)
-  firm = access.book(caller).where("firm and quoted_on = {on}")
+  firm = access.book(caller).where("firm")
   neighbors = db.all<Neighbor>("""
     select held.place, best.id, term.expiry - {on}::date as days, smile.strike, best.volatility,
       exists (select from (select quote.* from {access.book(caller)}
@@ -101,26 +101,32 @@ fn quotes_around(caller: SignedIn<Text>, portfolio: Portfolio) -> List<List<Poin
         {positions.map(position => position.strike)}::float8[])
       with ordinality held (underlying, expiry, strike, place),
     lateral (
-      (select quote.expiry from {firm}
-        where quote.underlying = held.underlying and quote.expiry <= held.expiry
-        order by quote.expiry desc, quote.strike desc limit 1)
+      (select quote.underlying, quote.quoted_on, quote.expiry from {firm}
+        where (quote.underlying, quote.quoted_on, quote.expiry) <= (held.underlying, {on}::date, held.expiry)
+        order by 1 desc, 2 desc, 3 desc limit 1)
       union
-      (select quote.expiry from {firm}
-        where quote.underlying = held.underlying and quote.expiry >= held.expiry
-        order by quote.expiry, quote.strike limit 1)) term,
+      (select quote.underlying, quote.quoted_on, quote.expiry from {firm}
+        where (quote.underlying, quote.quoted_on, quote.expiry) >= (held.underlying, {on}::date, held.expiry)
+        order by 1, 2, 3 limit 1)) term,
     lateral (
-      (select quote.strike from {firm}
-        where quote.underlying = held.underlying and quote.expiry = term.expiry and quote.strike <= held.strike
-        order by quote.strike desc limit 1)
+      (select quote.underlying, quote.quoted_on, quote.expiry, quote.strike from {firm}
+        where (quote.underlying, quote.quoted_on, quote.expiry, quote.strike)
+          <= (term.underlying, term.quoted_on, term.expiry, held.strike)
+        order by 1 desc, 2 desc, 3 desc, 4 desc limit 1)
       union
-      (select quote.strike from {firm}
-        where quote.underlying = held.underlying and quote.expiry = term.expiry and quote.strike >= held.strike
-        order by quote.strike limit 1)) smile,
+      (select quote.underlying, quote.quoted_on, quote.expiry, quote.strike from {firm}
+        where (quote.underlying, quote.quoted_on, quote.expiry, quote.strike)
+          >= (term.underlying, term.quoted_on, term.expiry, held.strike)
+        order by 1, 2, 3, 4 limit 1)) smile,
     -- Of those at one place, a quote that's out of the money counts first, and then the latest.
     lateral (select quote.id, quote.kind, quote.spot, quote.price, quote.volatility from {firm}
-      where quote.underlying = held.underlying and quote.expiry = term.expiry and quote.strike = smile.strike
-      order by (quote.kind = 'put') = (quote.strike < quote.spot) desc, quote.id desc limit 1) best
-    where best.volatility is not null
+      where (quote.underlying, quote.quoted_on, quote.expiry, quote.strike)
+        <= (smile.underlying, smile.quoted_on, smile.expiry, smile.strike)
+      order by quote.underlying desc, quote.quoted_on desc, quote.expiry desc, quote.strike desc,
+        (quote.kind = 'put') = (quote.strike < quote.spot) desc, quote.id desc limit 1) best
+    where (term.underlying, term.quoted_on) = (held.underlying, {on}::date)
+      and (smile.underlying, smile.quoted_on, smile.expiry) = (term.underlying, term.quoted_on, term.expiry)
+      and best.volatility is not null
     """)
 
   var around = List.filled(positions.size, List<Point>())

@@ -41,7 +41,7 @@ def add_day_before():
 
 
 def plan_while_small(token):
-    """Leaves the service's connections with the plans that Postgres makes for a book of a few quotes."""
+    """Leaves Postgres with the statistics and plans of a book that has one quote for each underlying."""
     run_sql("alter table quote set (autovacuum_enabled = false)")
     quote = {"kind": "call", "expiry": "2028-02-29", "spot": 100, "rate": 0, "price": 25}
     few = [quote | {"underlying": f"S{i}", "strike": 80 + i, "quoted_on": f"2027-03-0{1 + i}"} for i in range(2)]
