@@ -1,6 +1,8 @@
 import json
-import server/scenarios { TestClient, served_routes }
-import ./desk { add_each_outcome, call_at, fill_book, listed_ids, new_analyst, with_server }
+import server/scenarios { Reply, TestClient, served_routes }
+import ./desk {
+  add_each_outcome, call_at, fill_book, listed_ids, new_analyst, with_server, write_as_old_release,
+}
 import ./samples { option }
 import ./terms { Terms }
 
@@ -265,5 +267,64 @@ test "every search takes its own parameters, and refuses any other by name" (dra
         }
       }
     }
+  })
+}
+
+// Gives a filter to each route that takes one.
+fn send_filter(analyst: TestClient, filter: Str) -> List<Reply> {
+  saved = json.object().put("name", "{Random.below(1 << 60)}").put("filter", filter)
+  [
+    analyst.get("/quotes?filter={filter.percent_encode()}"),
+    analyst.get("/quotes.csv?filter={filter.percent_encode()}"),
+    analyst.post("/filters", saved.finish()),
+  ]
+}
+
+fn expect_names(refused: Reply, word: Str) {
+  expect refused.status() == 400 and refused.text_at("error").contains("\"{word}\"")
+}
+
+test "a misspelled word in a filter is refused by name, and doesn't look like an answer" {
+  with_server(() => {
+    ann = new_analyst("ann")
+    add_each_outcome(ann)
+    for (filter, word) in [
+      (`status = "Rejected"`, "Rejected"),
+      (`kind != "Put"`, "Put"),
+      (`"Put" = kind`, "Put"),
+      (`status in ("solved", "stale")`, "stale"),
+      (`price > 0 and not (reason = "below_intrinsic")`, "below_intrinsic"),
+    ] {
+      for refused in send_filter(ann, filter) { expect_names(refused, word) }
+    }
+
+    expect listed_ids(ann, "/filters") == []
+    for (filter, ids) in [
+      (`kind = "put"`, List<Int>()),
+      (`reason = "iteration_limit"`, [6]),
+      (`reason = null`, [1]),
+      (`reason like "below%"`, [2]),
+      (`underlying = "Put"`, []),
+    ] {
+      expect send_filter(ann, filter).map(reply => reply.status()) == [200, 200, 201]
+      expect matching(ann, filter) == ids
+    }
+  })
+}
+
+test "such a filter that an earlier release saved is listed and can be deleted, but doesn't run" {
+  with_server(() => {
+    ann = new_analyst("ann")
+    _ = ann.post("/filters", `{"name":"Rejects"}`)
+    filter = `status = "Rejected"`
+    write_as_old_release("update saved_filter set filter = {filter}")
+
+    expect ann.get("/filters").text_at("items.0.filter") == filter
+    for path in ["/filters/1/quotes", "/filters/1/quotes.csv"] {
+      expect_names(ann.get(path), "Rejected")
+      expect ann.get(path).body == send_filter(ann, filter)[0].body
+    }
+
+    expect ann.delete("/filters/1").status() == 204
   })
 }
