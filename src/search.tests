@@ -328,3 +328,70 @@ test "such a filter that an earlier release saved is listed and can be deleted, 
     expect ann.delete("/filters/1").status() == 204
   })
 }
+
+table Form    | pattern: Str                      | asks_if_it_is: Bool {
+  equal       | "FIELD = WORD"                    | true
+  unequal     | "FIELD != WORD"                   | true
+  flipped     | "WORD = FIELD"                    | true
+  flipped_not | "WORD != FIELD"                   | true
+  backticked  | "`FIELD` = WORD"                  | true
+  first_of    | "FIELD in (WORD, REAL)"           | true
+  last_of     | "FIELD not in (REAL, REAL, WORD)" | true
+  less        | "FIELD < WORD"                    | false
+  at_least    | "FIELD >= WORD"                   | false
+  like        | "FIELD like WORD"                 | false
+  contains    | "FIELD not contains WORD"         | false
+  starts_with | "WORD starts_with FIELD"          | false
+}
+
+table Around | pattern: Str {
+  negated    | "not (PART)"
+  first      | "(PART) and price > 0"
+  last       | "price > 0 or (PART)"
+  unreached  | "false and (PART)"
+}
+
+type Spelling = right | capitals | cut_short | padded | empty
+type Surroundings = List<Around> where it.size <= 6
+
+fn Spelling.of(self, word: Str) -> Text {
+  match self {
+    :right => word
+    :capitals => word.upper_ascii()
+    :cut_short => word.first_bytes(word.size - 1)
+    :padded => "{word} "
+    :empty => ""
+  }
+}
+
+// The words are those that the book shows, once it has each kind and each outcome. Every field is
+// tried with its own and with the others'.
+test "a filter is refused just when it asks if kind, status or reason is a word that it never is" (
+  form: Form,
+  spelling: Spelling,
+  surroundings: Surroundings,
+) {
+  set_time_limit(2m)
+  with_server(() => {
+    ann = new_analyst("ann")
+    fill_varied_book(ann)
+    page = json.parse(ann.get("/quotes").body)
+    words_in = Map.of(["kind", "status", "reason", "underlying"], field => {
+      shown = List.filled_by(9, i => page.at("items").item(i).at(field).as_text())
+      (field, Set.of(shown.filter_map(word => word)).keys())
+    })
+
+    for field, real_words in words_in {
+      for word in words_in.values().flat_map(words => words.map(word => spelling.of(word))) {
+        var filter = form.pattern.replace("FIELD", field).replace("REAL", json.quote(real_words[0]))
+        for around in surroundings { filter = around.pattern.replace("PART", filter) }
+        replies = send_filter(ann, filter.replace("WORD", json.quote(word)))
+        if form.asks_if_it_is and field != "underlying" and not real_words.has(word) {
+          for refused in replies { expect_names(refused, word) }
+        } else {
+          expect replies.map(reply => reply.status()) == [200, 200, 201]
+        }
+      }
+    }
+  })
+}
