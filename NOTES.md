@@ -29,6 +29,7 @@
 14. A `previous` is a real quote of the same option, from an earlier day.
 15. Showing a `previous` changes nothing that's saved, and nothing in a mark but its `stale`.
 16. A mark's `stale` has exactly those of its quotes that are stale, at the moment that the rest of the reply sees.
+17. No filter runs that asks whether `kind`, `status` or `reason` is a word that it can never be.
 
 ## Other rules
 - Options are European, under Black-Scholes-Merton. Time is in whole days, so an option that expires on the day
@@ -65,9 +66,10 @@
 - A mark goes by strike alone, so neither the position's `kind` nor its `spot` changes which quotes it uses.
 - An underlying has 1 to 64 characters, and a search or a position matches it exactly, including its case.
 - An underlying can't begin or end with Unicode white space, U+200B or U+FEFF, in a quote, a fix, a position, a
-  search or a new filter. Inside a name they're allowed, and a `filter` expression may compare with any text.
+  search or a new filter. Inside a name they're allowed, and a `filter` expression may compare it with any text.
 - A quote or a filter that was saved with such a name still works, but a fix to that quote gets 400 unless it
   also gives the right name.
+- A filter with several impossible words is told of the first, and of at most 1,000 bytes of it.
 - A search with no `sort` is in order of id. Ties go by id, falling if the last sort field does.
 - A page has at most 1,000 quotes.
 - An export shows the book at one moment, and is cut off after 10 minutes, or if its client reads nothing for one.

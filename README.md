@@ -184,6 +184,10 @@ send the same `Idempotency-Key` header, within a day. If one of its quotes has s
 retry gets 409 `already_done`, and saves nothing. A key also gets 409 if it repeats a batch that its analyst sent
 while signed in.
 
+A `filter` gets 400, which names the text, if it compares `kind`, `status` or `reason` by `=`, `!=`, `in` or `not in`
+with one that the field can never have, as in `status = "Rejected"`. If an earlier release saved such a filter, it's
+still listed and can be deleted, but running it gets that 400.
+
 These routes refuse any other parameter, even an empty one, with 400 and its name in `field`. One of their
 own that's empty counts as left out.
 
@@ -282,6 +286,7 @@ These are only tested:
   ends as a broken download.
 - That the rest of the team is served while one analyst has many slow searches, marks or exports.
 - That a search can filter and sort by each of a quote's 19 fields, and that quotes with no value come last.
+- That a filter is refused just when it asks whether `kind`, `status` or `reason` is a word that it can never be.
 - That every route which searches the book refuses the parameters that it doesn't take.
 - That each kind of space is refused at an underlying's ends, and that rows which already have one can be read.
 - Sign-in, keys and who may reach what, and that no password or token is logged or stored as it was sent.

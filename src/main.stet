@@ -56,6 +56,9 @@ claim never uses Db.write except [
 // Nobody is answered from a book that hasn't been checked.
 claim before http.serve { upgrade.recheck_volatilities returned _ }
 
+// This one refuses a filter that can't mean what it says. Have a new search call it.
+claim never uses db_query.build except [search.Search.query]
+
 // These two wait for the caller's turn. Have a new route that searches the book call them.
 claim never uses db_query.Query.page except [search.Search.page]
 claim never uses db.each_batch except [export.send]

@@ -11,8 +11,8 @@ import server/db_query { column }
 import server/http { Request, SignedIn }
 import server/verbs { Verbs }
 import ./access
-import ./book { Quote, Status }
-import ./terms { Symbol }
+import ./book { Quote, Reason, Status }
+import ./terms { Kind, Symbol }
 import ./turns
 
 pub fn add_routes(edit router: http.Router<Text>) { router.read("GET /quotes", list_quotes) }
@@ -82,7 +82,37 @@ fn Search.condition(self) -> filters.Filter {
   }
 
   if not @filter.is_blank() { parts.push(filters.parse(@filter)) }
+  for part in parts { refuse_impossible_words(part) }
   :all_of(parts)
+}
+
+// A misspelled word matches nothing, which would look like a real answer. `!=` and `not in` are
+// parsed as a `:none_of` around `=` and `in`.
+fn refuse_impossible_words(filter: filters.Filter) {
+  match filter {
+    :all_of(parts) | :any_of(parts) | :none_of(parts) => {
+      for part in parts { refuse_impossible_words(part) }
+    }
+    :compare(:field(field), :equal, :value(value)) => refuse_if_never(field.text, value)
+    :compare(:value(value), :equal, :field(field)) => refuse_if_never(field.text, value)
+    :one_of(:field(field), values) => for value in values { refuse_if_never(field.text, value) }
+    :compare(_, _, _) | :one_of(_, _) | :is_null(_) => {}
+    :exists(_, _) => {}  // A quote has no relations, so the query refuses this.
+  }
+}
+
+fn refuse_if_never(field: Str, value: filters.Value) {
+  :text(word) = value else return
+  is_possible = match field {
+    "kind" => Kind.from_name(word) is not none
+    "status" => Status.from_name(word) is not none
+    "reason" => Reason.from_name(word) is not none
+    else => true
+  }
+
+  if is_possible { return }
+  why = error.any_text("a quote's {field} is never {quoted_line(word)}")
+  fail error.with_field(error.bad_request(why), "filter")
 }
 
 const optional_fields: List<Text> = ["volatility", "reason", "lower_bound", "upper_bound", "vega"]
