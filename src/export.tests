@@ -1,3 +1,4 @@
+import json
 import tasks
 import server/scenarios { Reply, TestClient, wait, write }
 import ./desk { batch_of, call_at, fill_book, new_analyst, signed_in, with_server }
@@ -55,6 +56,27 @@ test "an export keeps a spreadsheet from altering a name, and the list has it as
     expect cells(ann.get("/quotes.csv"))[1][1] == "'{name}"
     expect ann.get("/quotes").text_at("items.0.underlying") == name
   })
+}
+
+// Saves a quote on each name, and returns how an export writes them.
+fn exported_names(names: [Text]) -> List<Text> {
+  ann = new_analyst("ann")
+  saved = ann.post("/quotes/bulk", batch_of(names.map(name => call_at(10.0, underlying: name))))
+  expect saved.status() == 201
+  listed = json.parse(ann.get("/quotes").body)
+  for i, name in names {
+    expect listed.at("items").item(i).at("underlying").text() == name
+  }
+
+  cells(ann.get("/quotes.csv"))[1..].map(row => copy row[1])
+}
+
+test "an export keeps a spreadsheet from turning a name into a date" {
+  marked: List<Text> = [
+    "DEC27", "MAR12", "Mar-27", "DEC 27", "27dec", "1-Sept", "March 2027", "0700",
+  ]
+  bare: List<Text> = ["ESZ7", "SX5E", "7203.T", "7203", "MAY", "DECK2", "DEC27C"]
+  with_server(() => expect exported_names(marked + bare) == marked.map(name => "'{name}") + bare)
 }
 
 // Saves quotes 1 to 3000. Their export is about five times what a scene's connection holds unread.
