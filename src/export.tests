@@ -1,3 +1,4 @@
+import csv
 import json
 import tasks
 import server/scenarios { Reply, TestClient, wait, write }
@@ -5,12 +6,7 @@ import ./desk { batch_of, call_at, fill_book, new_analyst, signed_in, with_serve
 
 with scenarios
 
-// None of these tests' cells has a comma in it.
-fn cells(reply: Reply) -> List<List<Text>> {
-  reply.body.trim_prefix("\u{feff}")
-    .lines()
-    .map(line => { line.split(',').map(cell => copy cell.trim_chars("\"")) })
-}
+fn cells(reply: Reply) -> List<List<Text>> { csv.rows(reply.body.trim_prefix("\u{feff}"), ',') }
 
 test "an export has the matching quotes, with every digit of each volatility" {
   with_server(() => {
@@ -77,6 +73,57 @@ test "an export keeps a spreadsheet from turning a name into a date" {
   ]
   bare: List<Text> = ["ESZ7", "SX5E", "7203.T", "7203", "MAY", "DECK2", "DEC27C"]
   with_server(() => expect exported_names(marked + bare) == marked.map(name => "'{name}") + bare)
+}
+
+const months: Str = "january february march april may june july august september october november "
+  + "december jan feb mar apr jun jul aug sep sept oct nov dec"
+
+const near_months: Str = "ma marc janu septe decs xdec decé dec株 mai marmar"
+
+// Something that's not a letter, and the place among a word's letters where it goes.
+data Filler { pick: Int, place: Int } where 0 <= pick < 14, 0 <= place <= 9
+type Fillers = List<Filler> where it.size <= 4
+
+const filler_texts: [Str] = [
+  "0", "7", "27", "2027", "-", "- -", "/", ".", "+", "=", "'", "\"", ",=", "€",
+]
+
+fn disguised(word: Str, capitals: u16, fillers: [Filler]) -> Text {
+  var pieces = word.char_list().map(letter => "{letter}")
+  for i, edit piece in pieces {
+    if (capitals >> i) & 1 == 1 { piece = piece.upper_ascii() }
+  }
+
+  for filler in fillers {
+    pieces.insert(min(filler.place, pieces.size), filler_texts[filler.pick])
+  }
+
+  pieces.join("")
+}
+
+// How the CSV library writes a name that it's told nothing about.
+fn as_a_word(name: Text) -> Text {
+  var sheet = csv.Writer.for_people(',', [:words])
+  sheet.write_row([name])
+  csv.rows(sheet.take_text(), ',')[0][0]
+}
+
+test "a month with a digit gets one ', however it's written, and other names are left as they were" (
+  capitals: u16,
+  fillers: Fillers,
+) {
+  set_time_limit(2m)
+  has_digit = fillers.any(filler => filler.pick < 4)
+  var names = List<Text>(), expected = List<Text>()
+  for word in "{months} {near_months}".words() {
+    name = disguised(word, capitals, fillers)
+    usual = as_a_word(name)
+    is_date = has_digit and months.words().has(word)
+    expected.push(if is_date and not usual.starts_with("'") { "'{usual}" } else { usual })
+    names.push(name)
+  }
+
+  with_server(() => expect exported_names(names) == expected)
 }
 
 // Saves quotes 1 to 3000. Their export is about five times what a scene's connection holds unread.
