@@ -199,7 +199,10 @@ own that's empty counts as left out.
 | `GET /filters/:id/quotes.csv`, `POST /marks` | None |
 
 An export is for spreadsheets, so an underlying that one would alter or run, such as `0700`, `TRUE` or `=X`,
-is written with a `'` in front. A program should read the JSON list, `GET /quotes`, which has names as they are.
+is written with a `'` in front. So is one that has a digit from 0 to 9, and whose letters, taken together and in any
+case, are an English month's name, its first three letters or `Sept`, as in `DEC27` or `1-Sept`. **Other names with
+letters aren't taken for dates,** so a spreadsheet in another language may still turn `OKT27` into one.
+A program should read the JSON list, `GET /quotes`, which has names as they are.
 
 ## What's proved, and what's tested
 
@@ -284,6 +287,7 @@ These are only tested:
 - That fixes which race all count, and that a batch is saved whole or not at all, and once if it's retried.
 - That an export shows one moment while quotes are fixed, deleted and added, and that one which is cut off
   ends as a broken download.
+- Which underlyings get a `'` in an export. No test opens one in a spreadsheet.
 - That the rest of the team is served while one analyst has many slow searches, marks or exports.
 - That a search can filter and sort by each of a quote's 19 fields, and that quotes with no value come last.
 - That a filter is refused just when it asks whether `kind`, `status` or `reason` is a word that it can never be.

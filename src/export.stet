@@ -1,5 +1,7 @@
 // Exporting quotes as CSV.
 import csv { Csv }
+import time
+import unicode
 import server/db
 import server/http { Request, SignedIn }
 import server/sheets
@@ -25,15 +27,34 @@ pub fn send(caller: SignedIn<Text>, edit out: http.Stream, search: Search) {
   matches = search.query(caller).select<Quote>()
   head = http.bytes(200, sheets.content_type, []).as_attachment("quotes.csv")
   turns.take_turn(caller.id, :export, () => out.send_with(head, to => {
-    var sheet = csv.Writer.for_people(',')
-    sheet.write_header<Quote>()
-    to.add("\u{feff}{sheet.take_text()}")  // Excel needs this mark to read UTF-8.
+    // As one of `:codes`, the underlying gets a ' if it has any digit.
+    var usual = csv.Writer.for_people(','), coded = csv.Writer.for_people(',', [:general, :codes])
+    usual.write_header<Quote>()
+    coded.use_header(csv.column_names<Quote>())
+    to.add("\u{feff}{usual.take_text()}")  // Excel needs this mark to read UTF-8.
     db.each_batch(matches, (quotes: List<Quote>) => {
+      var rows = ""
       for quote in quotes {
+        name = Str(quote.terms.value.underlying)
+        edit sheet = if looks_like_a_date(name) { coded } else { usual }
         sheet.write_record(quote) catch _ { panic("a quote fits a row") }
+        rows.add(sheet.take_text())
       }
 
-      to.add(sheet.take_text())
+      to.add(rows)
     })
   }))
+}
+
+// Whether a name has a digit, and its letters are an English month's, as in DEC27 or 1-Sept.
+fn looks_like_a_date(name: Str) -> Bool {
+  if not name.bytes.any(byte => byte.is_digit()) { return false }
+  var letters = ""
+  for c in name.chars {
+    if unicode.is_letter(c) { letters.push_char(c) }
+  }
+
+  letters.equals_no_case_ascii("Sept") or time.month_names.any(month => {
+    letters.equals_no_case_ascii(month) or letters.equals_no_case_ascii(month.first_bytes(3))
+  })
 }
