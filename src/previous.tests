@@ -149,6 +149,25 @@ test "a script is shown its own batch's quotes, and nothing else in the book" {
   })
 }
 
+test "a batch's reply says whether its previous quotes are from the book, and so does a retry's" {
+  with_server(() => {
+    ann = new_analyst("ann")
+    (script, _) = new_script(ann)
+    _ = ann.post("/quotes", yak("03-04"))
+    batch = batch_of([yak("03-01"), yak("03-05")])
+    partial = script.with_header("idempotency-key", "run").post("/quotes/bulk", batch)
+    expect partial.text_at("previous_from") == "batch" and previous_ids(partial) == [none, 2]
+
+    for client in [ann, script] {
+      repeat = client.with_header("idempotency-key", "run").post("/quotes/bulk", batch)
+      expect repeat.status() == 201 and repeat.body == partial.body
+    }
+
+    whole = ann.post("/quotes/bulk", batch_of([yak("03-06")]))
+    expect whole.text_at("previous_from") == "book" and previous_ids(whole) == [3]
+  })
+}
+
 test "a script can't get its analyst's reply by repeating their batch" {
   is_admin = each(false, true)
   with_server(() => {
