@@ -267,7 +267,11 @@ fn expect_plain_replies(actions: [Action]) {
           is_script = action is :script_batch(_)
           batch = batch_of(offers.map(offer => offer.body()))
           saved = (if is_script { script } else { ann }).post("/quotes/bulk", batch)
-          var seen = if is_script { Map<Int, Offer>() } else { copy model }
+
+          // The reply alone says which quotes its own were chosen from.
+          from = saved.text_at("previous_from")
+          expect from == if is_script { "batch" } else { "book" }
+          var seen = if from == "batch" { Map<Int, Offer>() } else { copy model }
           for i, offer in offers {
             model[saved.int_at("quotes.{i}.id")] = offer
             seen[saved.int_at("quotes.{i}.id")] = offer
