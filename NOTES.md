@@ -1,9 +1,9 @@
 # Notes
 
 ## Open questions
-- **May a script's key see the book's earlier quotes?** A batch's `previous` is meant to count whoever saved it, but
-  rule 6 says that a key can only submit. With `previous`, a key could read any option's prices, a day at a time, by
-  sending quotes for it. So rule 6 wins for now, and a key's `previous` comes only from the batch that it sent.
+- **Should a key that repeats its analyst's batch get the first reply?** A retry is to repeat its first reply "whoever
+  sends it", but a key never sees the book (rule 6), and that reply's `previous` is from the book. So rule 6 wins:
+  the key gets 409, and nothing is saved twice. An analyst who repeats their key's batch does get its first reply.
 
 ## Rules that must always hold
 1. A price below the discounted intrinsic value, or above the upper bound, is rejected before any
@@ -15,7 +15,8 @@
 4. A quote that doesn't converge is marked unconverged only after the iteration limit, and has no volatility.
 5. A batch is saved whole or not at all, and retrying it under its idempotency key doesn't save it twice.
    No well-formed quote keeps the rest of its batch from being saved.
-6. Only the team reaches the book. A script's key can only submit quotes, and my saved filters and keys are mine.
+6. Only the team reaches the book. A script's key can only submit quotes, and never sees the book. My saved filters
+   and keys are mine.
 7. One analyst's searches, marks and exports, however many or slow, don't keep the rest of the team waiting for a
    connection.
 8. Whoever runs the service can shut out anyone, an admin included, and a person who's shut out reaches nothing
@@ -54,6 +55,9 @@
 - A quote is solved as of `quoted_on`, and stays as it is when its expiry passes.
 - A quote's `previous` may be from any number of days before it, and is never from its own day.
 - A batch's `previous` goes by the book as it was just before the batch was saved, so it may miss a change that races it.
+  Batches that are sent at once may miss each other.
+- A retry of a request from before an upgrade repeats that release's reply, so it may have no `previous_from`, or a
+  volatility that has since been replaced.
 - Deleting a quote that a reply only showed as a `previous` doesn't stop that request from being retried.
 - A `tick` never changes a quote's status or volatility, and the price needn't be a multiple of it. A null one gets
   400, and a fix that leaves it out keeps it.

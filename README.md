@@ -96,7 +96,9 @@ and with its numbers rounded, the reply is:
 
 **A script's key can't read the book, so its `previous` comes only from the batch that it sent.** There, null
 doesn't mean that the book has no earlier quote, and the book may have a later one than is shown. An analyst who opens
-that quote sees the book's.
+that quote sees the book's. A batch's reply says which it has: beside `quotes`, `previous_from` is `"batch"` if only
+that batch was looked at, and `"book"` otherwise. An analyst who repeats their key's batch gets its first reply, with
+`"batch"`.
 
 The first start of a release with `previous` builds an index, which takes a few seconds for a million quotes.
 
@@ -248,7 +250,8 @@ These are proved of each `previous`. Finding the quotes to choose from, in the b
 - It's one of the quotes that were found, of the same option and from an earlier day, with that quote's own numbers.
 - Of all such quotes, it's the latest day's, and then the one with the highest id. It's null only if there are none.
 - Working it out saves nothing, and leaves the quote beside it as it is.
-- Nothing from the book is among the quotes for a script's batch. Telling a key from a session is only tested.
+- Nothing from the book is among the quotes for a script's batch, and `previous_from` is `"batch"` for just those
+  batches. Telling a key from a session is only tested.
 
 The proofs stop at the database library. They trust it and Postgres to store what they're handed, and to
 keep transactions apart. They don't read SQL, so that `remove` only deletes is tested. Nor do they cover a
