@@ -1,36 +1,31 @@
 # Notes
 
-## Open questions
-- **Should a key that repeats its analyst's batch get the first reply?** A retry is to repeat its first reply "whoever
-  sends it", but a key never sees the book (rule 6), and that reply's `previous` is from the book. So rule 6 wins:
-  the key gets 409, and nothing is saved twice. An analyst who repeats their key's batch does get its first reply.
-
 ## Rules that must always hold
 1. A price below the discounted intrinsic value, or above the upper bound, is rejected before any
    iteration, and I'm told which bound it broke. No other price is rejected for a bound, and the bounds
    that I'm shown are the ones that it was judged by.
 2. The search never loses the root: at every step the price error changes sign across the bracket.
 3. A volatility in the book reprices its quote, as that quote now stands, within the tolerance, by the exact
-   formula and not just by the service's floats, whichever release saved it.
-4. A quote that doesn't converge is marked unconverged only after the iteration limit, and has no volatility.
+   formula and not just by the service's floats, whichever release saved it. A quote that doesn't converge is marked
+   unconverged only after the iteration limit, and has no volatility.
+4. A quote's `vega` and `firm` fit its terms as they now stand, and it's firm exactly when `vega` is at least `tick`.
 5. A batch is saved whole or not at all, and retrying it under its idempotency key doesn't save it twice.
    No well-formed quote keeps the rest of its batch from being saved.
-6. Only the team reaches the book. A script's key can only submit quotes, and never sees the book. My saved filters
-   and keys are mine.
+6. Only the team reaches the book. A script's key can only submit quotes, and never sees the book, so it gets 409 if
+   it repeats its analyst's batch. My saved filters and keys are mine.
 7. One analyst's searches, marks and exports, however many or slow, don't keep the rest of the team waiting for a
    connection.
 8. Whoever runs the service can shut out anyone, an admin included, and a person who's shut out reaches nothing
    by any password, session or key. No admin can shut out themselves or a later admin.
-9. No search silently ignores a parameter that has a value.
+9. A slip in a search doesn't pass for an answer. No search silently ignores a parameter that has a value, and no
+   filter runs that asks whether `kind`, `status` or `reason` is a word that it can never be.
 10. Everything that an earlier release saved can still be read.
-11. A quote's `vega` and `firm` fit its terms as they now stand, and it's firm exactly when `vega` is at least `tick`.
-12. A mark's volatility is never below the lowest or above the highest of the quotes that it names. Those are all
+11. A mark's volatility is never below the lowest or above the highest of the quotes that it names. Those are all
     firm, and of its underlying and day.
-13. One reply of marks sees the book at one moment, and asking for it saves nothing.
-14. A `previous` is a real quote of the same option, from an earlier day.
-15. Showing a `previous` changes nothing that's saved, and nothing in a mark but its `stale`.
-16. A mark's `stale` has exactly those of its quotes that are stale, at the moment that the rest of the reply sees.
-17. No filter runs that asks whether `kind`, `status` or `reason` is a word that it can never be.
+12. A reply of marks sees the book at one moment. Each mark's `stale` has exactly those of its quotes that are stale
+    at that moment, and nothing else in a mark depends on a `previous`.
+13. A `previous` is a real quote of the same option, from an earlier day.
+14. Asking for marks or showing a `previous` changes nothing that's saved.
 
 ## Other rules
 - Options are European, under Black-Scholes-Merton. Time is in whole days, so an option that expires on the day
