@@ -1,9 +1,10 @@
 import server/scenarios {
   TestClient, anonymous, as_user, checkpoint, count_writes_containing, day, move_clock, wait,
 }
+import ./bodies { batch_of, quote_json }
 import ./desk {
-  batch_of, call_at, credentials, new_analyst, new_script, password_of, restart_with_admin,
-  signed_in, with_server, write_as_old_release,
+  credentials, new_analyst, new_script, password_of, restart_with_admin, signed_in, with_server,
+  write_as_old_release,
 }
 
 with scenarios
@@ -23,7 +24,7 @@ test "a session needs the password, and ends at logout" {
   with_server(() => {
     ann = new_analyst("ann")
     expect anonymous().post("/login", `{"name":"ann","password":"a wrong guess"}`).status() == 401
-    expect ann.post("/quotes", call_at(10.0)).status() == 201
+    expect ann.post("/quotes", quote_json(price: 10.0)).status() == 201
     expect ann.post("/logout", "").status() == 204
     expect ann.get("/quotes/1").status() == 401
   })
@@ -34,7 +35,7 @@ test "a new password ends the old one and its sessions" {
     ann = new_analyst("ann")
     change = json.object().put("password", password_of("ann")).put("new_password", "only ann knows")
     renewed = as_user("ann").with_login(ann.post("/password", change.finish()))
-    expect renewed.post("/quotes", call_at(10.0)).status() == 201
+    expect renewed.post("/quotes", quote_json(price: 10.0)).status() == 201
     expect ann.get("/quotes/1").status() == 401
     expect anonymous().post("/login", credentials("ann")).status() == 401
   })
@@ -43,7 +44,7 @@ test "a new password ends the old one and its sessions" {
 test "a disabled analyst is shut out, and their quotes stay in the book" {
   with_server(() => {
     (ann, admin) = (new_analyst("ann"), signed_in("admin"))
-    _ = ann.post("/quotes", call_at(10.0))
+    _ = ann.post("/quotes", quote_json(price: 10.0))
     id = admin.get("/analysts").text_at("items.1.id")
     expect ann.post("/analysts/{id}/disable", "").status() == 403
     expect admin.post("/analysts/{id}/disable", "").status() == 204
@@ -73,7 +74,7 @@ test "a new admin shuts out the one who left, and a restart doesn't undo that" {
   with_server(() => {
     admin = signed_in("admin")
     (script, _) = new_script(admin)
-    saved = admin.post("/quotes", call_at(10.4506))
+    saved = admin.post("/quotes", quote_json(price: 10.4506))
 
     restart_with_admin("second")
     second = signed_in("second")
@@ -194,7 +195,7 @@ test "no password, session or key reaches the log or the database" {
     key = ann.with_header("idempotency-key", "once").post("/keys", request).text_at("key")
     for token in [session, key] {
       client = anonymous().with_header("authorization", "Bearer {token}")
-      expect client.post("/quotes/bulk", batch_of([call_at(10.0)])).status() == 201
+      expect client.post("/quotes/bulk", batch_of([quote_json(price: 10.0)])).status() == 201
       expect client.get("/analysts").status() >= 400
     }
 

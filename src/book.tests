@@ -1,14 +1,15 @@
 import json
 import time { Date }
 import server/scenarios { TestClient, kill, start }
-import ./desk { batch_of, float_at, new_analyst, with_server }
+import ./bodies { batch_of, quote_of }
+import ./desk { new_analyst, with_server }
 import ./samples { Market, option, spaces }
 
 with scenarios
 
 // Sends a batch, and expects each quote to read back with its terms and their solution.
 fn expect_saved(analyst: TestClient, batch: [Terms]) {
-  saved = analyst.post("/quotes/bulk", batch_of(batch.map(terms => json.encode(terms))))
+  saved = analyst.post("/quotes/bulk", batch_of(batch.map(terms => quote_of(terms))))
   expect saved.status() == 201
   for i, terms in batch {
     stored = analyst.get("/quotes/{saved.int_at("quotes.{i}.id")}").body
@@ -31,7 +32,7 @@ test "every well-formed quote is saved" (batch: ShortBatch) {
     ann = new_analyst("ann")
     expect_saved(ann, batch.filter(terms => not has_space_at_an_end(terms)))
     for terms in batch.filter(has_space_at_an_end) {
-      expect ann.post("/quotes", json.encode(terms)).text_at("field") == "underlying"
+      expect ann.post("/quotes", quote_of(terms)).text_at("field") == "underlying"
     }
   })
 }
@@ -107,15 +108,13 @@ test "the book agrees with a plain map of offers, after any adds, fixes and dele
     for action in actions {
       match action {
         :add(first, second) => {
-          saved = ann.post("/quotes/bulk", batch_of([
-            json.encode(first.terms()),
-            json.encode(second.terms()),
-          ]))
+          saved =
+            ann.post("/quotes/bulk", batch_of([quote_of(first.terms()), quote_of(second.terms())]))
           model[saved.int_at("quotes.0.id")] = first
           model[saved.int_at("quotes.1.id")] = second
         }
         :fix(id, offer) => {
-          status = ann.patch("/quotes/{id}", json.encode(offer.terms())).status()
+          status = ann.patch("/quotes/{id}", quote_of(offer.terms())).status()
           expect status == if model.has(id) { 200 } else { 404 }
           if model.has(id) { model[id] = offer }
         }

@@ -1,7 +1,9 @@
 import sql
 import server/scenarios
 import server/test_db
-import ./desk { add_each_outcome, expect_zed_book, new_analyst, with_old_zed_book, with_server }
+import ./desk {
+  add_each_outcome, expect_marking_book, new_analyst, with_old_marking_book, with_server,
+}
 
 with scenarios
 
@@ -48,9 +50,9 @@ test "the database refuses a row that contradicts itself, whoever writes it" {
 }
 
 test "the quotes that an earlier release saved gain a tick and a vega, and can be firm" {
-  with_old_zed_book(() => {
+  with_old_marking_book(() => {
     ann = new_analyst("ann")
-    expect_zed_book(ann)
+    expect_marking_book(ann)
     expect ann.get("/quotes/1").json_at("volatility") == "0.2000004377930246"
     expect ann.patch("/quotes/5", `{"tick":0.0001}`).json_at("firm") == "true"
   })

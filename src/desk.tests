@@ -4,6 +4,7 @@ import sql { Sql }
 import server/db { Schema }
 import server/scenarios { Reply, TestClient, anonymous, as_user, start }
 import server/test_db
+import ./bodies { batch_of, quote_json }
 import ./database
 import ./main
 
@@ -23,13 +24,13 @@ pub fn before_upgrade(migration_count: Size, scene: fn()) {
   test_db.run(main.main, steps, autostart: false, settings: admin_settings("admin"), scene)
 }
 
-// Starts on the quotes of `fill_zed_book`, as the last release without vegas saved them.
-pub fn with_old_zed_book(scene: fn()) {
+// Starts on the quotes of `fill_marking_book`, as the last release without vegas saved them.
+pub fn with_old_marking_book(scene: fn()) {
   rows: Sql = """
     insert into quote (
       underlying, quoted_on, spot, rate, dividend_yield, kind, strike, expiry, price,
       status, volatility, reason, lower_bound, upper_bound, iterations)
-    select 'ZED', '2027-03-01', 100, 0.05, 0, * from (values
+    select 'ACME', '2027-03-01', 100, 0.05, 0, * from (values
       ('call', 100, date '2028-02-29', 10.4506, 'solved', 0.2000004377930246, null, 4.877057549928415, 100, 5),
       ('put', 80, '2028-02-29', 2.5604, 'solved', 0.2999982551480576, null, 0, 76.09835396005712, 7),
       ('call', 100, '2027-05-13', 7.6001, 'solved', 0.4000004820004479, null, 0.9950166250830175, 100, 4),
@@ -70,38 +71,16 @@ pub fn new_analyst(name: Str) -> TestClient {
   signed_in(name)
 }
 
-// A quote's JSON: a call struck at 100 with a spot of 100 and a rate of 5%. With a year to run, its
-// bounds are 4.877 and 100, and 10.450583572185565 is its price at a volatility of 20%.
-pub fn call_at(price: F64, underlying: Str = "ACME", expiry: Str = "2028-02-29") -> Text {
-  json.object()
-    .put("underlying", underlying)
-    .put("kind", "call")
-    .put("strike", 100)
-    .put("expiry", expiry)
-    .put("quoted_on", "2027-03-01")
-    .put("spot", 100)
-    .put("rate", 0.05)
-    .put("price", price)
-    .finish()
-}
-
-// A quote on ZED, with the day, spot and rate of `call_at`.
-pub fn zed(kind: Str, strike: Int, price: F64, expiry: Str = "2028-02-29") -> Text {
-  call_at(price, "ZED", expiry).replace(`"call","strike":100`, "\"{kind}\",\"strike\":{strike}")
-}
-
-pub fn with_tick(quote: Str, tick: F64) -> Text { quote.replace("}", ",\"tick\":{tick}}") }
-
 // Saves quotes 1 to 7, of which the first four are firm.
-pub fn fill_zed_book(analyst: TestClient) {
+pub fn fill_marking_book(analyst: TestClient) {
   batch = batch_of([
-    zed("call", 100, 10.4506),
-    zed("put", 80, 2.5604),
-    zed("call", 100, 7.6001, "2027-05-13"),
-    zed("call", 80, 25.4125),
-    zed("call", 200, 0.01),
-    zed("call", 100, 1.045),
-    zed("call", 200, 0.0),
+    quote_json(price: 10.4506),
+    quote_json(kind: :put, strike: 80.0, price: 2.5604),
+    quote_json(expiry: "2027-05-13", price: 7.6001),
+    quote_json(strike: 80.0, price: 25.4125),
+    quote_json(strike: 200.0, price: 0.01),
+    quote_json(price: 1.045),
+    quote_json(strike: 200.0, price: 0.0),
   ])
 
   expect analyst.post("/quotes/bulk", batch).status() == 201
@@ -112,8 +91,8 @@ pub fn rounded_at(reply: Reply, path: Str, places: Int = 4) -> Text {
   reply.json_at(path).to_float().map(number => number.to_fixed(places)) else reply.json_at(path)
 }
 
-// Checks what `fill_zed_book` saved, by each way of reading it.
-pub fn expect_zed_book(analyst: TestClient) {
+// Checks what `fill_marking_book` saved, by each way of reading it.
+pub fn expect_marking_book(analyst: TestClient) {
   shown = List.filled_by(7, i => {
     quote = analyst.get("/quotes/{i + 1}")
     expect quote.json_at("tick") == "0.01"
@@ -138,11 +117,16 @@ pub fn expect_zed_book(analyst: TestClient) {
     .ends_with("iterations,tick,vega,firm")
 }
 
+// A reply's JSON, less some of its fields.
+pub fn without(reply: Reply, names: [Str]) -> Text {
+  var fields = json.decode<json.Tree>(reply.body)
+  for name in names { expect fields.remove(name) is not none }
+  fields.json()
+}
+
 pub fn float_at(reply: Reply, path: Str) -> F64 {
   reply.json_at(path).to_float() else panic("it's a number")
 }
-
-pub fn batch_of(quotes: [Text]) -> Text { `{"quotes":[` + quotes.join(",") + "]}" }
 
 // Returns a script that has a new key of `analyst`'s, and that key's id.
 pub fn new_script(analyst: TestClient) -> (TestClient, Text) {
@@ -157,11 +141,11 @@ pub fn new_script(analyst: TestClient) -> (TestClient, Text) {
 // Saves quotes 1 to 5. In order of volatility the solved ones are 4, 1 and 3.
 pub fn fill_book(analyst: TestClient) {
   batch = batch_of([
-    call_at(10.0),
-    call_at(101.0),
-    call_at(10.0, expiry: "2027-06-18"),
-    call_at(8.0, underlying: "BOLT"),
-    call_at(0.1, underlying: "BOLT", expiry: "2027-06-18"),
+    quote_json(price: 10.0),
+    quote_json(price: 101.0),
+    quote_json(expiry: "2027-06-18", price: 10.0),
+    quote_json(underlying: "BOLT", price: 8.0),
+    quote_json(underlying: "BOLT", expiry: "2027-06-18", price: 0.1),
   ])
 
   expect analyst.post("/quotes/bulk", batch).status() == 201
@@ -170,12 +154,12 @@ pub fn fill_book(analyst: TestClient) {
 // Saves quotes 1 to 6: solved, too cheap, too dear, expired, out of range and unconverged.
 pub fn add_each_outcome(analyst: TestClient) {
   batch = batch_of([
-    call_at(10.0),
-    call_at(1.0),
-    call_at(101.0),
-    call_at(10.0, expiry: "2027-03-01"),
-    call_at(10.0).replace("0.05", "-1e308"),
-    call_at(1e-20).replace("0.05", "0"),
+    quote_json(price: 10.0),
+    quote_json(price: 1.0),
+    quote_json(price: 101.0),
+    quote_json(expiry: "2027-03-01", price: 10.0),
+    quote_json(rate: -1e308, price: 10.0),
+    quote_json(rate: 0.0, price: 1e-20),
   ])
 
   expect analyst.post("/quotes/bulk", batch).status() == 201

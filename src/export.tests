@@ -2,7 +2,8 @@ import csv
 import json
 import tasks
 import server/scenarios { Reply, TestClient, wait, write }
-import ./desk { batch_of, call_at, fill_book, new_analyst, signed_in, with_server }
+import ./bodies { batch_of, quote_json }
+import ./desk { fill_book, new_analyst, signed_in, with_server }
 
 with scenarios
 
@@ -39,7 +40,7 @@ test "an empty export has its header, and a bad search gets an error" {
 test "an underlying can't run as a spreadsheet's formula" {
   with_server(() => {
     ann = new_analyst("ann")
-    _ = ann.post("/quotes", call_at(10.0, underlying: "=1+1"))
+    _ = ann.post("/quotes", quote_json(underlying: "=1+1", price: 10.0))
     expect cells(ann.get("/quotes.csv"))[1][1] == "'=1+1"
   })
 }
@@ -48,7 +49,7 @@ test "an export keeps a spreadsheet from altering a name, and the list has it as
   name = each("0700", "TRUE")
   with_server(() => {
     ann = new_analyst("ann")
-    _ = ann.post("/quotes", call_at(10.0, underlying: name))
+    _ = ann.post("/quotes", quote_json(underlying: name, price: 10.0))
     expect cells(ann.get("/quotes.csv"))[1][1] == "'{name}"
     expect ann.get("/quotes").text_at("items.0.underlying") == name
   })
@@ -57,7 +58,8 @@ test "an export keeps a spreadsheet from altering a name, and the list has it as
 // Saves a quote on each name, and returns how an export writes them.
 fn exported_names(names: [Text]) -> List<Text> {
   ann = new_analyst("ann")
-  saved = ann.post("/quotes/bulk", batch_of(names.map(name => call_at(10.0, underlying: name))))
+  saved =
+    ann.post("/quotes/bulk", batch_of(names.map(name => quote_json(underlying: name, price: 10.0))))
   expect saved.status() == 201
   listed = json.parse(ann.get("/quotes").body)
   for i, name in names {
@@ -129,7 +131,9 @@ test "a month with a digit gets one ', however it's written, and other names are
 // Saves quotes 1 to 3000. Their export is about five times what a scene's connection holds unread.
 fn fill_large_book(analyst: TestClient) {
   for price in [10.0, 11.0, 12.0] {
-    expect analyst.post("/quotes/bulk", batch_of(List.filled(1000, call_at(price)))).status() == 201
+    expect analyst.post("/quotes/bulk", batch_of(List.filled(1000, quote_json(price: price))))
+        .status()
+      == 201
   }
 }
 
@@ -165,7 +169,7 @@ test "an export shows the book as it was, while quotes are fixed, deleted and ad
       3 => bo.patch("/quotes/2999", `{"price":101}`).status()
       4 => bo.delete("/quotes/3").status()
       5 => bo.delete("/quotes/2998").status()
-      else => bo.post("/quotes", call_at(14.0)).status()
+      else => bo.post("/quotes", quote_json(price: 14.0)).status()
     })
 
     expect statuses == [200, 200, 200, 200, 204, 204, 201]

@@ -2,7 +2,8 @@ import json
 import server/access_test { Customer }
 import server/scenarios { Reply, TestClient, anonymous }
 import server/two_worlds
-import ./desk { batch_of, call_at, new_analyst, new_script, password_of, signed_in, with_server }
+import ./bodies { batch_of, quote_json }
+import ./desk { new_analyst, new_script, signed_in, with_server }
 
 with scenarios
 
@@ -10,13 +11,13 @@ fn set_up_analyst(name: Str) -> Customer {
   analyst = new_analyst(name)
   (script, _) = new_script(analyst)
   _ = new_script(analyst)
-  _ = analyst.post("/quotes", call_at(10.0))
-  _ = script.post("/quotes/bulk", batch_of([call_at(11.0)]))
+  _ = analyst.post("/quotes", quote_json(price: 10.0))
+  _ = script.post("/quotes/bulk", batch_of([quote_json(price: 11.0)]))
   for path in ["/quotes", "/quotes.csv"] { _ = analyst.get("{path}?filter=price%3E1&sort=-price") }
   _ = analyst.post(
     "/marks",
     `{"on":"2027-03-01","positions":[`
-      + call_at(1.0).replace(`"quoted_on":"2027-03-01",`, "").replace("price", "quantity")
+      + quote_json(price: 1.0).replace(`"quoted_on":"2027-03-01",`, "").replace("price", "quantity")
       + "]}",
   )
   skew = json.object().put("name", "{name} skew").put("filter", "price > 1").put("sort", "strike")
@@ -56,7 +57,7 @@ test "nobody else can tell that an analyst has a filter or a key, but by a new f
   set_time_limit(10m)
   two_worlds.run(with_server, except: ["POST /filters"], worlds => {
     (ann, bo) = (new_analyst("ann"), new_analyst("bo"))
-    _ = bo.post("/quotes", call_at(10.0))
+    _ = bo.post("/quotes", quote_json(price: 10.0))
     _ = save_filter(bo, "Dear", "price > 5")
     outsiders = [bo, new_script(bo).0, signed_in("admin"), anonymous()]
     _ = worlds.secretly(owner: ann, outsiders: outsiders, () => {
@@ -70,7 +71,7 @@ test "another analyst can't tell what a filter is called, or what it looks for" 
   set_time_limit(10m)
   two_worlds.run(with_server, worlds => {
     (ann, bo) = (new_analyst("ann"), new_analyst("bo"))
-    _ = bo.post("/quotes", call_at(10.0))
+    _ = bo.post("/quotes", quote_json(price: 10.0))
     _ = worlds.secretly_either(
       owner: ann,
       outsiders: [bo],

@@ -3,18 +3,20 @@ import random
 import tasks
 import time { Date }
 import server/scenarios { Reply, TestClient, anonymous }
+import ./bodies { Variant, batch_of, quote_json, quote_of }
 import ./desk {
-  batch_of, float_at, with_tick, fill_zed_book, listed_ids, new_analyst, new_script, rounded_at,
-  with_old_zed_book, with_server, zed,
+  fill_marking_book, float_at, listed_ids, new_analyst, new_script, rounded_at,
+  with_old_marking_book, with_server,
 }
 import ./samples { Market, option }
 
 with scenarios
 
-// A call on ZED at the money, with a year to run. `changes` has the JSON of any fields that differ.
+// A call on ACME at the money, with a year to run. `changes` has the JSON of any fields that
+// differ.
 fn held(changes: [(Str, Str)] = []) -> Text {
   var fields = Map<Str, Str>.of_pairs([
-    ("underlying", `"ZED"`),
+    ("underlying", `"ACME"`),
     ("kind", `"call"`),
     ("strike", "100"),
     ("expiry", `"2028-02-29"`),
@@ -38,12 +40,12 @@ fn shown(reply: Reply, place: Int = 0) -> Text {
   "{rounded_at(reply, "marks.{place}.volatility")} {source} {reply.json_at("marks.{place}.quotes")}"
 }
 
-fn price(reply: Reply, places: Int) -> Text { rounded_at(reply, "marks.0.price", places) }
+fn first_price(reply: Reply, places: Int) -> Text { rounded_at(reply, "marks.0.price", places) }
 
-fn with_zed_book(scene: fn(TestClient)) {
+fn with_marking_book(scene: fn(TestClient)) {
   with_server(() => {
     ann = new_analyst("ann")
-    fill_zed_book(ann)
+    fill_marking_book(ann)
     scene(ann)
   })
 }
@@ -52,36 +54,36 @@ fn expect_first_marks(ann: TestClient) {
   put = held([("kind", `"put"`), ("strike", "90"), ("quantity", "-5")])
   both = ask(ann, [held([("quantity", "10")]), put])
   expect shown(both, 0) == "0.2000 from [1]" and shown(both, 1) == "0.2500 from [1,2]"
-  expect price(both, 4) == "10.4506" and rounded_at(both, "marks.0.value", 3) == "104.506"
+  expect first_price(both, 4) == "10.4506" and rounded_at(both, "marks.0.value", 3) == "104.506"
   expect rounded_at(both, "marks.1.price") == "3.7514"
   expect rounded_at(both, "marks.1.value", 3) == "-18.757"
   expect rounded_at(both, "total", 3) == "85.749"
 
   moved = ask(ann, [held([("spot", "110")])])
-  expect shown(moved) == "0.2000 from [1]" and price(moved, 3) == "17.663"
+  expect shown(moved) == "0.2000 from [1]" and first_price(moved, 3) == "17.663"
 }
 
 test "positions are priced on their own terms, and their values are added up" {
-  with_zed_book(expect_first_marks)
+  with_marking_book(expect_first_marks)
 }
 
 test "the quotes that an earlier release saved give the same marks" {
-  with_old_zed_book(() => expect_first_marks(new_analyst("ann")))
+  with_old_marking_book(() => expect_first_marks(new_analyst("ann")))
 }
 
 test "of the quotes at one place, one that's out of the money counts, and then the latest" {
-  with_zed_book(ann => {
+  with_marking_book(ann => {
     by_put = ask(ann, [held([("strike", "80")])])
-    expect shown(by_put) == "0.3000 from [2]" and price(by_put, 3) == "26.462"
+    expect shown(by_put) == "0.3000 from [2]" and first_price(by_put, 3) == "26.462"
     _ = ann.delete("/quotes/2")
     by_call = ask(ann, [held([("strike", "80")])])
-    expect shown(by_call) == "0.2500 from [4]" and price(by_call, 4) == "25.4125"
+    expect shown(by_call) == "0.2500 from [4]" and first_price(by_call, 4) == "25.4125"
 
-    _ = ann.post("/quotes", zed("call", 100, 14.2313))
+    _ = ann.post("/quotes", quote_json(price: 14.2313))
     expect shown(ask(ann, [held()])) == "0.3000 from [8]"
 
     // At its own spot a call is out of the money and a put isn't, whatever the position's spot is.
-    _ = ann.post("/quotes", zed("put", 100, 5.5735))
+    _ = ann.post("/quotes", quote_json(kind: :put, price: 5.5735))
     expect shown(ask(ann, [held([("spot", "110")])])) == "0.3000 from [8]"
     _ = ann.patch("/quotes/9", `{"spot":100.0001}`)
     expect shown(ask(ann, [held()])) == "0.2000 from [9]"
@@ -89,22 +91,23 @@ test "of the quotes at one place, one that's out of the money counts, and then t
 }
 
 test "an expiry that isn't quoted is marked from those on either side, or from the nearest" {
-  with_zed_book(ann => {
+  with_marking_book(ann => {
     inside = ask(ann, [held([("expiry", `"2027-10-06"`)])])
-    expect shown(inside) == "0.2449 from [1,3]" and price(inside, 3) == "9.017"
+    expect shown(inside) == "0.2449 from [1,3]" and first_price(inside, 3) == "9.017"
     lower = ask(ann, [held([("expiry", `"2027-10-06"`), ("strike", "90")])])
-    expect shown(lower) == "0.2806 beyond [1,2,3]" and price(lower, 3) == "15.951"
+    expect shown(lower) == "0.2806 beyond [1,2,3]" and first_price(lower, 3) == "15.951"
     expect shown(ask(ann, [held([("expiry", `"2027-04-01"`)])])) == "0.4000 beyond [3]"
     expect shown(ask(ann, [held([("expiry", `"2029-03-01"`)])])) == "0.2000 beyond [1]"
   })
 }
 
 test "a quote is used only while it's firm" {
-  with_zed_book(ann => {
+  with_marking_book(ann => {
     remote = [held([("strike", "200")])]
     expect shown(ask(ann, remote)) == "0.2000 beyond [1]"
     _ = ann.patch("/quotes/5", `{"tick":0.0001}`)
-    expect shown(ask(ann, remote)) == "0.2122 from [5]" and price(ask(ann, remote), 4) == "0.0100"
+    expect shown(ask(ann, remote)) == "0.2122 from [5]"
+      and first_price(ask(ann, remote), 4) == "0.0100"
     _ = ann.patch("/quotes/5", `{"price":-1}`)
     expect shown(ask(ann, remote)) == "0.2000 beyond [1]"
   })
@@ -127,10 +130,10 @@ fn unmarked(reason: Str) -> Text {
 }
 
 test "a position that can't be marked says why, and the others are still marked" {
-  with_zed_book(ann => {
+  with_marking_book(ann => {
     today = ("expiry", `"2027-03-01"`)
     vast = ("rate", "1000")
-    other = ("underlying", `"zed"`)
+    other = ("underlying", `"acme"`)
     reply = ask(ann, [
       held(),
       held([today]),
@@ -152,14 +155,14 @@ test "a position that can't be marked says why, and the others are still marked"
 }
 
 test "a malformed request is refused, with the field at fault" {
-  with_zed_book(ann => {
+  with_marking_book(ann => {
     for (field, value) in [
       ("strike", "0"),
       ("spot", "-1"),
       ("kind", `"straddle"`),
       ("rate", "1e999"),
       ("dividend_yield", "null"),
-      ("underlying", `"ZED\u00a0"`),
+      ("underlying", `"ACME\u00a0"`),
       ("underlying", `"Z\u0000D"`),
       ("expiry", `"0000-01-01"`),
       ("quantity", "1000000000000.001"),
@@ -187,16 +190,16 @@ test "a malformed request is refused, with the field at fault" {
 }
 
 test "a name that means something in a Postgres array finds its own quotes" {
-  with_zed_book(ann => {
-    for i, name in [`"NULL"`, `"ZED,ZED"`, `"{ZED}"`, `"\"ZED\""`, `"Z\\ED"`] {
-      _ = ann.post("/quotes", zed("call", 100, 10.4506).replace(`"ZED"`, name))
+  with_marking_book(ann => {
+    for i, name in [`"NULL"`, `"ACME,ACME"`, `"{ACME}"`, `"\"ACME\""`, `"Z\\ED"`] {
+      _ = ann.post("/quotes", quote_json(raw: [("underlying", name)]))
       expect shown(ask(ann, [held([("underlying", name)])])) == "0.2000 from [{8 + i}]"
     }
   })
 }
 
 test "the most extreme numbers and dates are marked, or are out of range" {
-  with_zed_book(ann => {
+  with_marking_book(ann => {
     for size in ["5e-324", "1e-99", "1e99", "1.7976931348623157e308"] {
       for field in ["strike", "spot", "rate", "dividend_yield"] {
         reply = ask(ann, [held([(field, size), ("quantity", "-1e12")])])
@@ -213,29 +216,25 @@ test "the most extreme numbers and dates are marked, or are out of range" {
 }
 
 test "a script's key can't ask for marks" {
-  with_zed_book(ann => {
+  with_marking_book(ann => {
     expect ask(new_script(ann).0, [held()]).status() == 401
     expect ask(anonymous(), [held()]).status() == 401
   })
 }
 
-// A call on YAK with a year to run, quoted on a day of March.
-fn yak(day: Int, spot: F64, price: F64 = 10.4506, strike: Int = 100) -> Text {
-  zed("call", strike, price)
-    .replace("ZED", "YAK")
-    .replace("03-01", "03-0{day}")
-    .replace(`"spot":100`, "\"spot\":{spot}")
-}
-
 fn held_yak(strike: Str = "100") -> Text {
-  held([("underlying", `"YAK"`), ("spot", "103"), ("strike", strike)])
+  held([("underlying", `"ACME"`), ("spot", "103"), ("strike", strike)])
 }
 
 // Saves quotes 1 to 3. The spot has moved since quote 1, and quote 2's price hasn't.
-fn with_stale_yak(scene: fn(TestClient)) {
+fn with_stale_quote(scene: fn(TestClient)) {
   with_server(() => {
     ann = new_analyst("ann")
-    for quote in [yak(1, 100.0), yak(2, 103.0), yak(2, 103.0, 7.5, 110)] {
+    for quote in [
+      quote_json(quoted_on: "2027-03-01", spot: 100.0),
+      quote_json(quoted_on: "2027-03-02", spot: 103.0),
+      quote_json(strike: 110.0, quoted_on: "2027-03-02", spot: 103.0, price: 7.5),
+    ] {
       expect ann.post("/quotes", quote).status() == 201
     }
 
@@ -248,9 +247,9 @@ fn with_warning(reply: Reply, place: Int = 0) -> Text {
 }
 
 test "a mark names those of its quotes whose price stayed put while the spot moved" {
-  with_stale_yak(ann => {
+  with_stale_quote(ann => {
     yaks = [held_yak(), held_yak("105"), held_yak("110")]
-    reply = ask(ann, yaks + [held_yak().replace("YAK", "GNU")], "2027-03-02")
+    reply = ask(ann, yaks + [held_yak().replace("ACME", "GNU")], "2027-03-02")
     expect with_warning(reply, 0) == "0.1439 from [2], stale [2]"
     expect with_warning(reply, 1) == "0.1724 from [2,3], stale [2]"
     expect with_warning(reply, 2) == "0.2010 from [3], stale []"
@@ -261,7 +260,7 @@ test "a mark names those of its quotes whose price stayed put while the spot mov
 }
 
 test "the warning follows fixes to a quote and to the one before it" {
-  with_stale_yak(ann => {
+  with_stale_quote(ann => {
     for (id, fix, expected) in [
       (1, `{"spot":103}`, "0.1439 from [2], stale []"),
       (1, `{"spot":100}`, "0.1439 from [2], stale [2]"),
@@ -304,7 +303,7 @@ fn Offer.submission(self) -> Text {
     Curve.of(terms).price_at(F64(@volatility_percent) / 100.0)
   }
 
-  with_tick(json.encode(terms), if @flaw is :coarse_tick { 5.0 } else { 0.01 })
+  quote_of(terms, if @flaw is :coarse_tick { 5.0 } else { 0.01 })
 }
 
 fn position_of(terms: Terms) -> Text {
@@ -461,15 +460,19 @@ test "a reply sees the book at one moment, while quotes are being saved" {
   set_time_limit(5m)
   with_server(() => {
     (ann, bo) = (new_analyst("ann"), new_analyst("bo"))
-    zeds = [zed("call", 100, 7.6001, "2027-05-13"), zed("call", 100, 10.4506)]
-    batch = batch_of(zeds + zeds.map(quote => quote.replace("ZED", "BOLT")))
+    batch = batch_of([
+      quote_json(expiry: "2027-05-13", price: 7.6001),
+      quote_json(),
+      quote_json(underlying: "BOLT", expiry: "2027-05-13", price: 7.6001),
+      quote_json(underlying: "BOLT"),
+    ])
     _ = bo.post("/quotes/bulk", batch)
     position = held([("expiry", `"2027-10-06"`)])
     replies = simulate(only: [], () => tasks.map_index(6, i => {
       if i % 2 == 0 {
         bo.post("/quotes/bulk", batch)
       } else {
-        ask(ann, [position, position.replace("ZED", "BOLT")])
+        ask(ann, [position, position.replace("ACME", "BOLT")])
       }
     }))
 
@@ -485,19 +488,13 @@ test "a reply sees the book at one moment, while quotes are being saved" {
 // There are few options, days, prices and spots, so that a quote often repeats an earlier one's.
 // Some differ only in their last digit, and at a spot of 150 a call is rejected.
 type Pick = Int where 0 <= it <= 2
-type Twist = usual | put | other_expiry | other_name
-data Sighting { twist: Twist, strike: Pick, day: Pick, spot: Pick, price: Pick }
+data Sighting { variant: Variant, strike: Pick, day: Pick, spot: Pick, price: Pick }
 type Sightings = List<Sighting> where it.size <= 60
 
 fn Sighting.submission(self) -> Text {
   spot = [100.0, 100.00000000000001, 150.0][@spot]
-  quote = yak(1 + @day, spot, [20.0, 20.000000000000004, 21.0][@price], 95 + 10 * @strike)
-  match @twist {
-    :usual => quote
-    :put => quote.replace("call", "put")
-    :other_expiry => quote.replace("2028-02-29", "2028-06-01")
-    :other_name => quote.replace("YAK", "GNU")
-  }
+  price = [20.0, 20.000000000000004, 21.0][@price]
+  @variant.quote_json("2027-03-0{1 + @day}", spot, price, F64(95 + 10 * @strike))
 }
 
 // The rule as README.md words it, from what opening the quote shows.
@@ -515,7 +512,10 @@ fn expect_plain_warnings(ann: TestClient, sightings: [Sighting]) -> Int {
   var positions = List<Text>(), warnings = 0
   for strike in 90..=120 by 5 {
     position = held_yak("{strike}")
-    positions.append([position.replace("2028-02-29", "2028-04-01"), position.replace("YAK", "GNU")])
+    positions.append([
+      position.replace("2028-02-29", "2028-03-01"),
+      position.replace("ACME", "acme"),
+    ])
     positions.push(position)
   }
 
@@ -541,8 +541,8 @@ test "a mark's stale quotes are just those that look stale when they're opened" 
 test "a mark's stale quotes are just those that look stale, when most quotes have rivals" {
   set_time_limit(2m)
   var rng = random.new(each(1, 2, 3))
-  sightings = List.filled_by(150, _ => Sighting {
-    twist: Twist.all[rng.below(4)],
+  sightings = List.filled_by(190, _ => Sighting {
+    variant: Variant.all[rng.below(5)],
     strike: rng.below(3),
     day: rng.below(3),
     spot: rng.below(3),
@@ -556,11 +556,14 @@ test "a mark's stale quotes are just those that look stale, when most quotes hav
 // wouldn't seem so beside another batch's earlier one.
 test "a warning is from the same moment as its mark, while quotes are being saved" {
   set_time_limit(5m)
-  with_stale_yak(ann => {
+  with_stale_quote(ann => {
     bo = new_analyst("bo")
     replies = simulate(only: [], () => tasks.map_index(6, i => {
       if i % 2 == 1 { return ask(ann, [held_yak()], "2027-03-02") }
-      bo.post("/quotes/bulk", batch_of([yak(1, 100.0, F64(11 + i)), yak(2, 103.0, F64(11 + i))]))
+      bo.post("/quotes/bulk", batch_of([
+        quote_json(quoted_on: "2027-03-01", spot: 100.0, price: F64(11 + i)),
+        quote_json(quoted_on: "2027-03-02", spot: 103.0, price: F64(11 + i)),
+      ]))
     }))
 
     for i in 1..6 by 2 {

@@ -3,17 +3,13 @@ import random
 import tasks
 import server/scenarios { Reply, TestClient }
 import server/test_db
+import ./bodies { Variant, batch_of, quote_json }
 import ./desk {
-  with_old_zed_book, write_as_old_release, zed, batch_of, call_at, new_analyst, new_script,
-  rounded_at, signed_in, with_server, with_tick,
+  new_analyst, new_script, rounded_at, signed_in, with_old_marking_book, with_server,
+  write_as_old_release,
 }
 
 with scenarios
-
-// A call on YAK, quoted on a day of 2027.
-fn yak(day: Str, spot: Int = 100, price: F64 = 10.4506) -> Text {
-  call_at(price, "YAK").replace("03-01", day).replace(`"spot":100`, "\"spot\":{spot}")
-}
 
 // A quote's `previous` on one line, with its volatility to four places.
 fn shown(reply: Reply) -> Text {
@@ -29,27 +25,28 @@ fn previous_ids(batch: Reply) -> List<Int?> {
   })
 }
 
-const first_yak: Str = "1 2027-03-01 100 10.4506 0.2000"
+// What `shown` gives if the previous quote is the default one, saved first.
+const first_quote: Str = "1 2027-03-01 100 10.4506 0.2000"
 
 // Saves quotes 1 to 4, of which 2 and 3 share a day.
-fn save_four_yaks(ann: TestClient, bo: TestClient) -> List<Reply> {
+fn save_four_quotes(ann: TestClient, bo: TestClient) -> List<Reply> {
   [
-    ann.post("/quotes", yak("03-01")),
-    ann.post("/quotes", yak("03-02", 103)),
-    bo.post("/quotes", yak("03-02", 103, 12.40)),
-    bo.post("/quotes", yak("03-05", 101, 11.0)),
+    ann.post("/quotes", quote_json(quoted_on: "2027-03-01")),
+    ann.post("/quotes", quote_json(quoted_on: "2027-03-02", spot: 103.0)),
+    bo.post("/quotes", quote_json(quoted_on: "2027-03-02", spot: 103.0, price: 12.40)),
+    bo.post("/quotes", quote_json(quoted_on: "2027-03-05", spot: 101.0, price: 11.0)),
   ]
 }
 
 test "a stale price is shown beside the day before's" {
   with_server(() => {
     ann = new_analyst("ann")
-    first = ann.post("/quotes", yak("03-01"))
+    first = ann.post("/quotes", quote_json(quoted_on: "2027-03-01"))
     expect first.int_at("id") == 1 and shown(first) == "null"
 
-    stale = ann.post("/quotes", yak("03-02", 103))
+    stale = ann.post("/quotes", quote_json(quoted_on: "2027-03-02", spot: 103.0))
     expect stale.int_at("id") == 2 and rounded_at(stale, "volatility") == "0.1439"
-    expect shown(stale) == first_yak
+    expect shown(stale) == first_quote
     expect stale.json_at("previous")
       == `{"id":1,"quoted_on":"2027-03-01","spot":100,"price":10.4506,"volatility":`
         + first.json_at("volatility")
@@ -60,8 +57,8 @@ test "a stale price is shown beside the day before's" {
 
 test "the previous quote is the last of the latest earlier day, whoever saved it" {
   with_server(() => {
-    saved = save_four_yaks(new_analyst("ann"), new_analyst("bo"))
-    expect saved[2].int_at("id") == 3 and shown(saved[2]) == first_yak
+    saved = save_four_quotes(new_analyst("ann"), new_analyst("bo"))
+    expect saved[2].int_at("id") == 3 and shown(saved[2]) == first_quote
     expect saved[3].int_at("id") == 4 and shown(saved[3]) == "3 2027-03-02 103 12.4 0.1993"
   })
 }
@@ -69,40 +66,50 @@ test "the previous quote is the last of the latest earlier day, whoever saved it
 test "the previous quote follows fixes and deletes" {
   with_server(() => {
     ann = new_analyst("ann")
-    _ = save_four_yaks(ann, new_analyst("bo"))
+    _ = save_four_quotes(ann, new_analyst("bo"))
     expect ann.delete("/quotes/3").status() == 204
     expect shown(ann.get("/quotes/4")) == "2 2027-03-02 103 10.4506 0.1439"
 
     broken = ann.patch("/quotes/2", `{"price":1.045}`)
-    expect broken.text_at("status") == "rejected" and shown(broken) == first_yak
+    expect broken.text_at("status") == "rejected" and shown(broken) == first_quote
     expect shown(ann.get("/quotes/4")) == "2 2027-03-02 103 1.045 null"
     expect shown(ann.patch("/quotes/4", `{"strike":105}`)) == "null"
 
     // A quote that's moved to a later day doesn't find itself where it was.
-    expect shown(ann.patch("/quotes/2", `{"quoted_on":"2027-03-09"}`)) == first_yak
+    expect shown(ann.patch("/quotes/2", `{"quoted_on":"2027-03-09"}`)) == first_quote
   })
 }
 
 test "the same option has the same underlying, kind, strike and expiry, and nothing more" {
   with_server(() => {
     ann = new_analyst("ann")
-    _ = ann.post("/quotes", yak("03-01"))
-    later = yak("03-02", 103)
-    for (same, other) in [
-      (`"call"`, `"put"`),
-      (`"strike":100`, `"strike":105`),
-      ("2028-02-29", "2028-03-01"),
-      ("YAK", "yak"),
+    _ = ann.post("/quotes", quote_json(quoted_on: "2027-03-01"))
+    day = "2027-03-02"
+    for other in [
+      quote_json(kind: :put, quoted_on: day, spot: 103.0),
+      quote_json(strike: 105.0, quoted_on: day, spot: 103.0),
+      quote_json(expiry: "2028-03-01", quoted_on: day, spot: 103.0),
+      quote_json(underlying: "acme", quoted_on: day, spot: 103.0),
     ] {
-      expect shown(ann.post("/quotes", later.replace(same, other))) == "null"
+      expect shown(ann.post("/quotes", other)) == "null"
     }
 
-    expect shown(ann.post("/quotes", with_tick(later.replace("0.05", "0.04"), 0.05))) == first_yak
-    expect shown(ann.post("/quotes", later.replace("}", `,"dividend_yield":0.01}`))) == first_yak
+    for same in [
+      quote_json(quoted_on: day, spot: 103.0, rate: 0.04, tick: 0.05),
+      quote_json(quoted_on: day, spot: 103.0, dividend_yield: 0.01),
+    ] {
+      expect shown(ann.post("/quotes", same)) == first_quote
+    }
   })
 }
 
-fn unordered_batch() -> Text { batch_of([yak("03-05"), yak("03-01"), yak("03-02")]) }
+fn unordered_batch() -> Text {
+  batch_of([
+    quote_json(quoted_on: "2027-03-05"),
+    quote_json(quoted_on: "2027-03-01"),
+    quote_json(quoted_on: "2027-03-02"),
+  ])
+}
 
 test "the other quotes of a batch count, whatever their order and whoever sends it" {
   is_script = each(false, true)
@@ -126,7 +133,7 @@ test "lists and exports have no previous quote, and nobody can send one or searc
     header = ann.get("/quotes.csv").body.lines()[0].replace("\"", "")
     expect header.ends_with("iterations,tick,vega,firm")
 
-    sent = yak("03-08").replace("}", `,"previous":null}`)
+    sent = quote_json(quoted_on: "2027-03-08", raw: [("previous", "null")])
     expect ann.post("/quotes", sent).status() == 400
     expect ann.post("/quotes/bulk", batch_of([sent])).status() == 400
     expect ann.patch("/quotes/1", `{"previous":null}`).status() == 400
@@ -140,12 +147,15 @@ test "a script is shown its own batch's quotes, and nothing else in the book" {
   with_server(() => {
     ann = new_analyst("ann")
     (script, _) = new_script(ann)
-    _ = ann.post("/quotes", yak("03-01"))
-    _ = script.post("/quotes/bulk", batch_of([yak("03-04")]))
-    saved = script.post("/quotes/bulk", batch_of([yak("03-05"), yak("03-02")]))
+    _ = ann.post("/quotes", quote_json(quoted_on: "2027-03-01"))
+    _ = script.post("/quotes/bulk", batch_of([quote_json(quoted_on: "2027-03-04")]))
+    saved = script.post("/quotes/bulk", batch_of([
+      quote_json(quoted_on: "2027-03-05"),
+      quote_json(quoted_on: "2027-03-02"),
+    ]))
     expect previous_ids(saved) == [4, none]
     expect ann.get("/quotes/3").int_at("previous.id") == 2
-    expect shown(ann.get("/quotes/4")) == first_yak
+    expect shown(ann.get("/quotes/4")) == first_quote
   })
 }
 
@@ -153,8 +163,8 @@ test "a batch's reply says whether its previous quotes are from the book, and so
   with_server(() => {
     ann = new_analyst("ann")
     (script, _) = new_script(ann)
-    _ = ann.post("/quotes", yak("03-04"))
-    batch = batch_of([yak("03-01"), yak("03-05")])
+    _ = ann.post("/quotes", quote_json(quoted_on: "2027-03-04"))
+    batch = batch_of([quote_json(quoted_on: "2027-03-01"), quote_json(quoted_on: "2027-03-05")])
     partial = script.with_header("idempotency-key", "run").post("/quotes/bulk", batch)
     expect partial.text_at("previous_from") == "batch" and previous_ids(partial) == [none, 2]
 
@@ -163,7 +173,7 @@ test "a batch's reply says whether its previous quotes are from the book, and so
       expect repeat.status() == 201 and repeat.body == partial.body
     }
 
-    whole = ann.post("/quotes/bulk", batch_of([yak("03-06")]))
+    whole = ann.post("/quotes/bulk", batch_of([quote_json(quoted_on: "2027-03-06")]))
     expect whole.text_at("previous_from") == "book" and previous_ids(whole) == [3]
   })
 }
@@ -173,8 +183,8 @@ test "a script can't get its analyst's reply by repeating their batch" {
   with_server(() => {
     analyst = if is_admin { signed_in("admin") } else { new_analyst("ann") }
     (script, _) = new_script(analyst)
-    _ = analyst.post("/quotes", yak("03-01"))
-    batch = batch_of([yak("03-02")])
+    _ = analyst.post("/quotes", quote_json(quoted_on: "2027-03-01"))
+    batch = batch_of([quote_json(quoted_on: "2027-03-02")])
     first = analyst.with_header("idempotency-key", "run").post("/quotes/bulk", batch)
     expect previous_ids(first) == [1]
 
@@ -185,10 +195,13 @@ test "a script can't get its analyst's reply by repeating their batch" {
 }
 
 test "a retry gets its first reply until one of its own quotes is deleted" {
-  (path, body) = each(("/quotes", yak("03-02")), ("/quotes/bulk", batch_of([yak("03-02")])))
+  (path, body) = each(
+    ("/quotes", quote_json(quoted_on: "2027-03-02")),
+    ("/quotes/bulk", batch_of([quote_json(quoted_on: "2027-03-02")])),
+  )
   with_server(() => {
     ann = new_analyst("ann")
-    _ = ann.post("/quotes", yak("03-01"))
+    _ = ann.post("/quotes", quote_json(quoted_on: "2027-03-01"))
     retrying = ann.with_header("idempotency-key", "run")
     first = retrying.post(path, body)
     expect first.contains(`"previous":{"id":1,`) and ann.delete("/quotes/1").status() == 204
@@ -202,7 +215,6 @@ test "a retry gets its first reply until one of its own quotes is deleted" {
 }
 
 // There are few options and days, so that quotes often share both.
-type Variant = usual | put | other_strike | other_expiry | other_name
 type DayOfMarch = Int where 1 <= it <= 4
 type Slot = Int where 1 <= it <= 8
 data Offer { variant: Variant, day: DayOfMarch, is_solvable: Bool }
@@ -218,14 +230,7 @@ type Action =
 type Actions = List<Action> where it.size <= 8
 
 fn Offer.body(self) -> Text {
-  body = yak("03-0{@day}", 100 + @day, if @is_solvable { 12.0 } else { -1.0 })
-  match @variant {
-    :usual => body
-    :put => body.replace("call", "put")
-    :other_strike => body.replace(`"strike":100`, `"strike":100.00000000000001`)
-    :other_expiry => body.replace("2028-02-29", "2028-03-01")
-    :other_name => body.replace("YAK", "yak")
-  }
+  @variant.quote_json("2027-03-0{@day}", F64(100 + @day), if @is_solvable { 12.0 } else { -1.0 })
 }
 
 // The ticket's rule as it's worded, over all of `offers`.
@@ -329,16 +334,16 @@ test "each reply agrees with a plain search, when most quotes have rivals" {
 test "an option is found whatever its name, strike and dates are" {
   with_server(() => {
     ann = new_analyst("ann")
-    for (usual, odd) in [
-      ("YAK", "NULL"),
-      ("YAK", `{a,\"b\\}'%`),
-      ("YAK", "🏦".repeat(64)[..]),
-      (`"strike":100`, `"strike":5e-324`),
-      (`"strike":100`, `"strike":1.7976931348623157e308`),
-      ("2028-02-29", "0001-01-01"),
+    for (field, odd) in [
+      ("underlying", json.quote("NULL")),
+      ("underlying", json.quote(`{a,"b\}'%`)),
+      ("underlying", json.quote("🏦".repeat(64))),
+      ("strike", "5e-324"),
+      ("strike", "1.7976931348623157e308"),
+      ("expiry", json.quote("0001-01-01")),
     ] {
-      first = ann.post("/quotes", yak("03-01").replace("2027-03", "0001-01").replace(usual, odd))
-      last = yak("12-31").replace("2027", "9999").replace(usual, odd)
+      first = ann.post("/quotes", quote_json(quoted_on: "0001-01-01", raw: [(field, odd)]))
+      last = quote_json(quoted_on: "9999-12-31", raw: [(field, odd)])
       expect ann.post("/quotes", last).int_at("previous.id") == first.int_at("id")
       expect previous_ids(ann.post("/quotes/bulk", batch_of([last]))) == [first.int_at("id")]
     }
@@ -346,11 +351,11 @@ test "an option is found whatever its name, strike and dates are" {
 }
 
 test "quotes that an earlier release saved count, even with a name that's now refused" {
-  with_old_zed_book(() => {
+  with_old_marking_book(() => {
     ann = new_analyst("ann")
-    later = zed("call", 100, 10.4506).replace("03-01", "03-02")
+    later = quote_json(quoted_on: "2027-03-02")
     expect shown(ann.post("/quotes", later)) == "6 2027-03-01 100 1.045 null"
-    write_as_old_release("update quote set underlying = 'ZED' || chr(160)")
+    write_as_old_release("update quote set underlying = 'ACME' || chr(160)")
     expect ann.get("/quotes/8").int_at("previous.id") == 6
   })
 }
@@ -359,10 +364,16 @@ test "a save that races others shows a quote that the book had, and they all cou
   set_time_limit(5m)
   with_server(() => {
     (ann, bo) = (new_analyst("ann"), new_analyst("bo"))
-    _ = ann.post("/quotes/bulk", batch_of([yak("03-01"), yak("03-02")]))
+    _ = ann.post("/quotes/bulk", batch_of([
+      quote_json(quoted_on: "2027-03-01"),
+      quote_json(quoted_on: "2027-03-02"),
+    ]))
     replies = simulate(only: [], () => tasks.map_index(4, i => match i {
-      0 => ann.post("/quotes/bulk", batch_of([yak("03-03"), yak("03-05")]))
-      1 => bo.post("/quotes", yak("03-04"))
+      0 => ann.post("/quotes/bulk", batch_of([
+        quote_json(quoted_on: "2027-03-03"),
+        quote_json(quoted_on: "2027-03-05"),
+      ]))
+      1 => bo.post("/quotes", quote_json(quoted_on: "2027-03-04"))
       2 => bo.patch("/quotes/2", `{"strike":105}`)
       else => ann.delete("/quotes/1")
     }))

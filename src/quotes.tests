@@ -1,9 +1,9 @@
 import tasks
 import server/scenarios { anonymous, becomes_true, kill, start }
 import server/test_db
+import ./bodies { batch_of, quote_json }
 import ./desk {
-  batch_of, call_at, expect_zed_book, fill_zed_book, float_at, new_analyst, rounded_at, with_server,
-  with_tick,
+  expect_marking_book, fill_marking_book, float_at, new_analyst, rounded_at, with_server, without,
 }
 
 with scenarios
@@ -11,32 +11,32 @@ with scenarios
 test "a quote is saved as it was sent" {
   with_server(() => {
     ann = new_analyst("ann")
-    expect anonymous().post("/quotes", call_at(10.5)).status() == 401
-    saved = ann.post("/quotes", call_at(10.5))
+    expect anonymous().post("/quotes", quote_json(price: 10.5)).status() == 401
+    saved = ann.post("/quotes", quote_json(price: 10.5))
     expect saved.status() == 201 and saved.int_at("id") == 1
     expect saved.json_at("price") == "10.5" and saved.json_at("dividend_yield") == "0"
   })
 }
 
 test "a malformed quote is refused, with the field at fault" {
-  (field, good, bad) = each(
-    ("strike", `"strike":100`, `"strike":0`),
-    ("spot", `"spot":100`, `"spot":-1`),
-    ("price", `10.5`, `1e999`),
-    ("tick", `10.5`, `10.5,"tick":0`),
-    ("tick", `10.5`, `10.5,"tick":-0.01`),
-    ("tick", `10.5`, `10.5,"tick":null`),
-    ("kind", `"call"`, `"straddle"`),
-    ("expiry", `2028-02-29`, `2027-02-29`),
-    ("underlying", `"ACME"`, `"ACME "`),
-    ("underlying", `"ACME"`, `"AC\u0000ME"`),
-    ("expiry", `2028-02-29`, `0000-01-01`),
-    ("quoted_on", `2027-03-01`, `0000-01-01`),
+  (field, bad) = each(
+    ("strike", "0"),
+    ("spot", "-1"),
+    ("price", "1e999"),
+    ("tick", "0"),
+    ("tick", "-0.01"),
+    ("tick", "null"),
+    ("kind", `"straddle"`),
+    ("expiry", `"2027-02-29"`),
+    ("underlying", `"ACME "`),
+    ("underlying", `"AC\u0000ME"`),
+    ("expiry", `"0000-01-01"`),
+    ("quoted_on", `"0000-01-01"`),
   )
 
   with_server(() => {
     ann = new_analyst("ann")
-    refused = ann.post("/quotes", call_at(10.5).replace(good, bad))
+    refused = ann.post("/quotes", quote_json(raw: [(field, bad)]))
     expect refused.status() == 400 and refused.text_at("field") == field
   })
 }
@@ -44,7 +44,7 @@ test "a malformed quote is refused, with the field at fault" {
 test "a quote's volatility is stored, and outlasts a restart" {
   with_server(() => {
     ann = new_analyst("ann")
-    saved = ann.post("/quotes", call_at(10.450583572185565))
+    saved = ann.post("/quotes", quote_json(price: 10.450583572185565))
     expect saved.text_at("status") == "solved" and saved.json_at("reason") == "null"
     expect float_at(saved, "volatility").is_near(0.2, 1e-9)
 
@@ -64,7 +64,7 @@ test "a price beyond a bound is rejected, with that bound's name and value" {
 
   with_server(() => {
     ann = new_analyst("ann")
-    saved = ann.post("/quotes", call_at(price))
+    saved = ann.post("/quotes", quote_json(price: price))
     expect saved.status() == 201 and saved.text_at("status") == "rejected"
     expect saved.text_at("reason") == reason and saved.int_at("iterations") == 0
     expect saved.json_at("volatility") == "null"
@@ -75,8 +75,8 @@ test "a price beyond a bound is rejected, with that bound's name and value" {
 
 test "a quote that has no bounds says why" {
   (body, reason) = each(
-    (call_at(10.0, expiry: "2027-03-01"), "expired"),
-    (call_at(10.0).replace("0.05", "-1e308"), "out_of_range"),
+    (quote_json(expiry: "2027-03-01", price: 10.0), "expired"),
+    (quote_json(rate: -1e308, price: 10.0), "out_of_range"),
   )
 
   with_server(() => {
@@ -90,7 +90,7 @@ test "a quote that has no bounds says why" {
 test "an unconverged quote is stored without a volatility" {
   with_server(() => {
     ann = new_analyst("ann")
-    _ = ann.post("/quotes", call_at(1e-20).replace("0.05", "0"))
+    _ = ann.post("/quotes", quote_json(rate: 0.0, price: 1e-20))
     expect test_db.rows("select status, reason, iterations, volatility is null from quote")
       == [["unconverged", "iteration_limit", "100", "t"]]
   })
@@ -99,7 +99,7 @@ test "an unconverged quote is stored without a volatility" {
 test "the database refuses a volatility on an unsolved quote" {
   with_server(() => {
     ann = new_analyst("ann")
-    _ = ann.post("/quotes", call_at(1.0))
+    _ = ann.post("/quotes", quote_json(price: 1.0))
     with db.Pool = db.new_pool(), db.Db = test_db.of_scene() {
       expect db.transaction(tx => tx.execute("update quote set volatility = 0.2")) fails _
       db.transaction(tx => tx.execute("update quote set underlying = 'OTHER'"))
@@ -110,7 +110,7 @@ test "the database refuses a volatility on an unsolved quote" {
 test "a fix is solved again, and no old volatility or reason survives it" {
   with_server(() => {
     (ann, bo) = (new_analyst("ann"), new_analyst("bo"))
-    _ = ann.post("/quotes", call_at(1.045))
+    _ = ann.post("/quotes", quote_json(price: 1.045))
     fixed = bo.patch("/quotes/1", `{"price":10.450583572185565}`)
     expect fixed.text_at("status") == "solved" and fixed.json_at("reason") == "null"
     expect float_at(fixed, "volatility").is_near(0.2, 1e-9)
@@ -125,19 +125,19 @@ test "a fix is solved again, and no old volatility or reason survives it" {
 test "each quote comes back with its tick, its vega and whether it's firm" {
   with_server(() => {
     ann = new_analyst("ann")
-    fill_zed_book(ann)
-    expect_zed_book(ann)
+    fill_marking_book(ann)
+    expect_marking_book(ann)
   })
 }
 
 test "a fix can change the tick, which otherwise stays as it is" {
   with_server(() => {
     ann = new_analyst("ann")
-    fill_zed_book(ann)
-    before = ann.get("/quotes/5").body
+    fill_marking_book(ann)
+    before = ann.get("/quotes/5")
     fixed = ann.patch("/quotes/5", `{"tick":0.0001}`)
-    expect fixed.body
-      == before.replace(`"tick":0.01`, `"tick":0.0001`).replace(`"firm":false`, `"firm":true`)
+    expect fixed.json_at("tick") == "0.0001" and fixed.json_at("firm") == "true"
+    expect without(fixed, ["tick", "firm"]) == without(before, ["tick", "firm"])
 
     broken = ann.patch("/quotes/5", `{"price":-1}`)
     expect broken.json_at("vega") == "null" and broken.json_at("firm") == "false"
@@ -149,9 +149,9 @@ test "a fix can change the tick, which otherwise stays as it is" {
 test "a quote is firm up to a tick that equals its vega" {
   with_server(() => {
     ann = new_analyst("ann")
-    vega = float_at(ann.post("/quotes", call_at(10.0)), "vega")
+    vega = float_at(ann.post("/quotes", quote_json(price: 10.0)), "vega")
     for (tick, firm) in [(vega, "true"), (vega.nextafter(1.0), "false")] {
-      expect ann.post("/quotes", with_tick(call_at(10.0), tick)).json_at("firm") == firm
+      expect ann.post("/quotes", quote_json(price: 10.0, tick: tick)).json_at("firm") == firm
     }
   })
 }
@@ -159,7 +159,7 @@ test "a quote is firm up to a tick that equals its vega" {
 test "a client can't set a solution, or save bad terms by a fix" {
   with_server(() => {
     ann = new_analyst("ann")
-    saved = ann.post("/quotes", call_at(10.0))
+    saved = ann.post("/quotes", quote_json(price: 10.0))
     for patch in [
       `{"volatility":0.5}`,
       `{"status":"solved"}`,
@@ -181,7 +181,7 @@ test "fixes made at once leave the volatility that all of them imply together" {
   set_time_limit(5m)
   with_server(() => {
     ann = new_analyst("ann")
-    _ = ann.post("/quotes", call_at(7.0).replace("0.05", "0.01").replace(`"spot":100`, `"spot":95`))
+    _ = ann.post("/quotes", quote_json(spot: 95.0, rate: 0.01, price: 7.0))
     patches = [`{"price":10.450583572185565}`, `{"rate":0.05}`, `{"spot":100}`, `{"tick":0.37}`]
     statuses =
       simulate(only: [], () => tasks.map_index(4, i => ann.patch("/quotes/1", patches[i]).status()))
@@ -195,7 +195,7 @@ test "fixes made at once leave the volatility that all of them imply together" {
 test "a deleted quote is gone" {
   with_server(() => {
     ann = new_analyst("ann")
-    _ = ann.post("/quotes", call_at(10.0))
+    _ = ann.post("/quotes", quote_json(price: 10.0))
     expect ann.delete("/quotes/1").status() == 204
     expect ann.get("/quotes/1").status() == 404 and ann.delete("/quotes/1").status() == 404
   })
@@ -205,7 +205,7 @@ test "a fix that races a delete doesn't bring the quote back" {
   set_time_limit(5m)
   with_server(() => {
     ann = new_analyst("ann")
-    _ = ann.post("/quotes", call_at(10.0))
+    _ = ann.post("/quotes", quote_json(price: 10.0))
     (fixed, deleted) = simulate(only: [], () => {
       tasks.all(() => ann.patch("/quotes/1", `{"price":9}`), () => ann.delete("/quotes/1"))
     })
@@ -220,7 +220,11 @@ fn quote_count() -> Text? { test_db.rows("select count(*) from quote")[0][0] }
 test "a batch comes back in order, and one unsolvable quote doesn't hold up the rest" {
   with_server(() => {
     ann = new_analyst("ann")
-    saved = ann.post("/quotes/bulk", batch_of([call_at(101.0), call_at(10.0), call_at(1.0)]))
+    saved = ann.post("/quotes/bulk", batch_of([
+      quote_json(price: 101.0),
+      quote_json(price: 10.0),
+      quote_json(price: 1.0),
+    ]))
     expect saved.status() == 201
     expect saved.text_at("quotes.0.reason") == "above_upper_bound"
     expect saved.text_at("quotes.1.status") == "solved"
@@ -236,9 +240,13 @@ test "a batch comes back in order, and one unsolvable quote doesn't hold up the 
 test "a malformed or oversized batch saves nothing" {
   with_server(() => {
     ann = new_analyst("ann")
-    refused = ann.post("/quotes/bulk", batch_of([call_at(10.0), call_at(10.0, underlying: "")]))
+    refused = ann.post("/quotes/bulk", batch_of([
+      quote_json(price: 10.0),
+      quote_json(underlying: "", price: 10.0),
+    ]))
     expect refused.status() == 400 and refused.text_at("field") == "quotes[1].underlying"
-    expect ann.post("/quotes/bulk", batch_of(List.filled(1001, call_at(10.0)))).status() == 400
+    expect ann.post("/quotes/bulk", batch_of(List.filled(1001, quote_json(price: 10.0)))).status()
+      == 400
     expect quote_count() == "0"
   })
 }
@@ -247,7 +255,7 @@ test "a batch that's retried is saved once, whatever happened to the first try" 
   set_time_limit(5m)
   with_server(() => {
     ann = new_analyst("ann").with_header("idempotency-key", "morning run")
-    batch = batch_of([call_at(10.0), call_at(1.0)])
+    batch = batch_of([quote_json(price: 10.0), quote_json(price: 1.0)])
     first = simulate(() => ann.post("/quotes/bulk", batch))
     count = quote_count()
     expect count == "2" or (count == "0" and first.end is not :status(201))
@@ -260,7 +268,7 @@ test "batches sent at once are all saved, and twins only once" {
   with_server(() => {
     ann = new_analyst("ann")
     statuses = tasks.map_index(4, i => {
-      batch = batch_of([call_at(10.0), call_at(11.0)])
+      batch = batch_of([quote_json(price: 10.0), quote_json(price: 11.0)])
       ann.with_header("idempotency-key", "run {i / 2}").post("/quotes/bulk", batch).status()
     })
 

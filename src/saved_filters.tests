@@ -1,6 +1,7 @@
 import tasks
 import server/scenarios
-import ./desk { call_at, fill_book, listed_ids, new_analyst, with_server }
+import ./bodies { quote_json }
+import ./desk { fill_book, listed_ids, new_analyst, with_server }
 
 with scenarios
 
@@ -14,7 +15,7 @@ test "a saved filter pages and exports the book as it is now" {
     expect listed_ids(ann, "/filters/1/quotes") == []
 
     fill_book(ann)
-    _ = ann.post("/quotes", call_at(50.0))
+    _ = ann.post("/quotes", quote_json(price: 50.0))
     expect listed_ids(ann, "/filters/1/quotes") == [6, 3, 1]
     same = "underlying=ACME&filter=volatility%3E0.1&sort=-volatility"
     expect ann.get("/filters/1/quotes.csv").body == ann.get("/quotes.csv?{same}").body

@@ -1,10 +1,11 @@
 import server/scenarios { TestClient, anonymous }
-import ./desk { batch_of, call_at, new_analyst, new_script, password_of, signed_in, with_server }
+import ./bodies { batch_of, quote_json }
+import ./desk { new_analyst, new_script, password_of, signed_in, with_server }
 
 with scenarios
 
 fn submit(client: TestClient) -> Int {
-  client.post("/quotes/bulk", batch_of([call_at(10.0)])).status()
+  client.post("/quotes/bulk", batch_of([quote_json(price: 10.0)])).status()
 }
 
 test "a key submits quotes in bulk, and does nothing else" {

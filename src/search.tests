@@ -1,7 +1,8 @@
 import json
 import server/scenarios { Reply, TestClient, served_routes }
+import ./bodies { quote_json, quote_of }
 import ./desk {
-  add_each_outcome, call_at, fill_book, listed_ids, new_analyst, with_server, write_as_old_release,
+  add_each_outcome, fill_book, listed_ids, new_analyst, with_server, without, write_as_old_release,
 }
 import ./samples { option }
 import ./terms { Terms }
@@ -18,8 +19,7 @@ test "the book is filtered by underlying, expiry and status" {
     expect listed_ids(ann, "/quotes", "status=rejected") == [2, 5]
     expect listed_ids(ann, "/quotes", "status=unconverged") == []
     expect listed_ids(ann, "/quotes", "underlying=ACME&expiry=2028-02-29&status=solved") == [1]
-    expect ann.get("/quotes").json_at("items.0")
-      == ann.get("/quotes/1").body.replace(`,"previous":null`, "")
+    expect ann.get("/quotes").json_at("items.0") == without(ann.get("/quotes/1"), ["previous"])
   })
 }
 
@@ -40,7 +40,7 @@ test "a filter can join conditions, and be used with a status and a sort order" 
 test "the highest volatilities come first, and quotes that have none come last" {
   with_server(() => {
     ann = new_analyst("ann")
-    for price in [1.045, 10.4506, 14.2313] { _ = ann.post("/quotes", call_at(price)) }
+    for price in [1.045, 10.4506, 14.2313] { _ = ann.post("/quotes", quote_json(price: price)) }
     expect_order(ann, "-volatility", [3, 2, 1])
     expect_order(ann, "volatility", [2, 3, 1])
     expect_order(ann, "-reason", [1, 3, 2])
@@ -89,7 +89,7 @@ fn fill_varied_book(analyst: TestClient) {
       quoted_on: Date { year: 2026, month: 12, day: 31 },
     },
   ] {
-    expect analyst.post("/quotes", json.encode(terms)).status() == 201
+    expect analyst.post("/quotes", quote_of(terms)).status() == 201
   }
 
   expect analyst.patch("/quotes/7", `{"tick":0.05}`).status() == 200
@@ -198,7 +198,7 @@ test "a search that makes no sense is refused" {
 test "a slip in a search is refused by name, and doesn't return the whole book" {
   with_server(() => {
     ann = new_analyst("ann")
-    _ = ann.post("/quotes", call_at(10.4506, underlying: "ZED"))
+    _ = ann.post("/quotes", quote_json(underlying: "ZED"))
     _ = ann.post("/filters", `{"name":"Z","underlying":"ZED"}`)
     for (path, field) in [
       ("/quotes?kind=put", "kind"),
@@ -213,8 +213,7 @@ test "a slip in a search is refused by name, and doesn't return the whole book" 
     }
 
     for path in ["/quotes?underlying=ZED&status=&limit=5", "/filters/1/quotes?limit=1"] {
-      expect ann.get(path).json_at("items.0")
-        == ann.get("/quotes/1").body.replace(`,"previous":null`, "")
+      expect ann.get(path).json_at("items.0") == without(ann.get("/quotes/1"), ["previous"])
     }
   })
 }

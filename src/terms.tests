@@ -1,8 +1,7 @@
 import json
 import server/scenarios { Reply, TestClient }
-import ./desk {
-  batch_of, call_at, float_at, listed_ids, new_analyst, with_server, write_as_old_release,
-}
+import ./bodies { batch_of, quote_json }
+import ./desk { float_at, listed_ids, new_analyst, with_server, write_as_old_release }
 import ./samples { spaces }
 
 with scenarios
@@ -11,25 +10,25 @@ test "an underlying that's pasted with an unseen space at one end is refused" {
   with_server(() => {
     ann = new_analyst("ann")
     for name in ["ZED\u{a0}", "\u{3000}ZED", "ZED\u{200b}", "\u{feff}ZED"] {
-      pasted = call_at(10.4506, underlying: name)
+      pasted = quote_json(underlying: name)
       alone = ann.post("/quotes", pasted)
       expect alone.status() == 400 and alone.text_at("field") == "underlying"
-      batch = ann.post("/quotes/bulk", batch_of([call_at(10.4506, underlying: "ZED"), pasted]))
+      batch = ann.post("/quotes/bulk", batch_of([quote_json(underlying: "ZED"), pasted]))
       expect batch.status() == 400 and batch.text_at("field") == "quotes[1].underlying"
     }
 
     expect listed_ids(ann, "/quotes") == []
     expect ann.get("/quotes?underlying=ZED%C2%A0").status() == 400
-    expect ann.post("/quotes", call_at(10.4506, underlying: "BRK\u{a0}B")).status() == 201
+    expect ann.post("/quotes", quote_json(underlying: "BRK\u{a0}B")).status() == 201
   })
 }
 
 // Gives an underlying to each route that takes one. Quote 1 has to exist.
 fn send_everywhere(analyst: TestClient, name: Str) -> List<Reply> {
-  quote = call_at(10.0, underlying: name)
+  quote = quote_json(underlying: name, price: 10.0)
   [
     analyst.post("/quotes", quote),
-    analyst.post("/quotes/bulk", batch_of([call_at(10.0), quote])),
+    analyst.post("/quotes/bulk", batch_of([quote_json(price: 10.0), quote])),
     analyst.patch("/quotes/1", json.object().put("underlying", name).finish()),
     analyst.get("/quotes?underlying={name.percent_encode()}"),
     analyst.get("/quotes.csv?underlying={name.percent_encode()}"),
@@ -41,7 +40,7 @@ test "every space is refused at either end just as a plain one is, and is allowe
   set_time_limit(2m)
   with_server(() => {
     ann = new_analyst("ann")
-    _ = ann.post("/quotes", call_at(10.0))
+    _ = ann.post("/quotes", quote_json(price: 10.0))
     refusals = send_everywhere(ann, "ZED ").map(reply => (reply.status(), reply.body))
     expect refusals.all(((status, _)) => status == 400)
     for space in spaces.chars {
@@ -60,7 +59,7 @@ test "a quote or a filter that was saved with such a name can still be used" {
   name = each("ZED\u{a0}", "\u{3000}ZED", "ZED\u{200b}", "\u{feff}ZED", "\u{a0}")
   with_server(() => {
     ann = new_analyst("ann")
-    _ = ann.post("/quotes/bulk", batch_of(List.filled(3, call_at(10.4506))))
+    _ = ann.post("/quotes/bulk", batch_of(List.filled(3, quote_json(price: 10.4506))))
     _ = ann.post("/filters", `{"name":"Z","sort":"underlying"}`)
     write_as_old_release("update quote set underlying = {name}")
     write_as_old_release("update saved_filter set underlying = {name}")
@@ -90,7 +89,7 @@ test "a quote or a filter that was saved with such a name can still be used" {
 test "every name that an earlier release accepted can still be read" {
   with_server(() => {
     ann = new_analyst("ann")
-    _ = ann.post("/quotes", call_at(10.0))
+    _ = ann.post("/quotes", quote_json(price: 10.0))
     _ = ann.post("/filters", `{"name":"Z"}`)
     for space in spaces.chars {
       for name in ["{space}ZED{space}", "{space}", "{space}".repeat(64)] {

@@ -2,8 +2,9 @@ import json
 import sql { Sql }
 import server/scenarios { TestClient, anonymous, checkpoint, start, wait, wait_for }
 import server/test_db
+import ./bodies { quote_of }
 import ./book { Quote }
-import ./desk { before_upgrade, new_analyst, with_old_database, with_tick, write_as_old_release }
+import ./desk { before_upgrade, new_analyst, with_old_database, write_as_old_release }
 import ./pricing { Curve }
 import ./samples { Market }
 import ./terms { Terms }
@@ -150,8 +151,7 @@ test "whatever an old release saved, a right volatility stays, and a wrong one i
       if is_kept { continue }
 
       quote = json.decode<Quote>(ann.get("/quotes/{1000 + 7 * i}").body)
-      anew =
-        json.decode<Quote>(ann.post("/quotes", with_tick(json.encode(terms), saved.tick())).body)
+      anew = json.decode<Quote>(ann.post("/quotes", quote_of(terms, saved.tick())).body)
       expect Quote { ..anew, id: quote.id } == quote
     }
   })
