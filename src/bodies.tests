@@ -50,11 +50,59 @@ pub fn quote_of(terms: Terms, tick: F64? = none) -> Text {
 
 pub fn batch_of(quotes: [Text]) -> Text { json.object().raw_list("quotes", quotes).finish() }
 
+// By default it's one of the option that `quote_json` quotes, on the same terms.
+pub fn position_json(
+  underlying: Str = "ACME",
+  kind: Kind = :call,
+  strike: F64 = 100.0,
+  expiry: Str = "2028-02-29",
+  spot: F64 = 100.0,
+  rate: F64 = 0.05,
+  dividend_yield: F64? = none,
+  quantity: F64 = 1.0,
+  raw: [(Str, Str)] = [],
+) -> Text {
+  var body = object_with(raw)
+    .put("underlying", underlying)
+    .put("kind", kind)
+    .put("strike", strike)
+    .put("expiry", expiry)
+    .put("spot", spot)
+    .put("rate", rate)
+    .put("quantity", quantity)
+  if dividend_yield is some(given) { body = body.put("dividend_yield", given) }
+  body.finish()
+}
+
+// `position_json`, for terms that a test has drawn or worked out.
+pub fn position_of(terms: Terms, quantity: F64) -> Text {
+  position_json(
+    underlying: Str(terms.underlying),
+    kind: terms.kind,
+    strike: terms.strike,
+    expiry: "{terms.expiry}",
+    spot: terms.spot,
+    rate: terms.rate,
+    dividend_yield: terms.dividend_yield,
+    quantity: quantity,
+  )
+}
+
+pub fn portfolio_of(positions: [Text], on: Str) -> Text {
+  json.object().put("on", on).raw_list("positions", positions).finish()
+}
+
 // A writer keeps a name's first value, so these win over any that are put later.
 fn object_with(raw: [(Str, Str)]) -> json.Writer {
   var body = json.object()
   for (name, value) in raw { body = body.raw(name, value) }
   body
+}
+
+test "a raw field is sent as it's written, and takes the place of the usual one" {
+  for body in [quote_json(raw: [("rate", "1e999")]), position_json(raw: [("rate", "1e999")])] {
+    expect body.count("rate") == 1 and body.contains(`"rate":1e999`)
+  }
 }
 
 // The default option, and those that differ from it in one term alone, by very little. Near a

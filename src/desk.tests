@@ -4,7 +4,7 @@ import sql { Sql }
 import server/db { Schema }
 import server/scenarios { Reply, TestClient, anonymous, as_user, start }
 import server/test_db
-import ./bodies { batch_of, quote_json }
+import ./bodies { batch_of, portfolio_of, quote_json }
 import ./database
 import ./main
 
@@ -126,6 +126,10 @@ pub fn without(reply: Reply, names: [Str]) -> Text {
 
 pub fn float_at(reply: Reply, path: Str) -> F64 {
   reply.json_at(path).to_float() else panic("it's a number")
+}
+
+pub fn request_marks(client: TestClient, positions: [Text], on: Str = "2027-03-01") -> Reply {
+  client.post("/marks", portfolio_of(positions, on))
 }
 
 // Returns a script that has a new key of `analyst`'s, and that key's id.

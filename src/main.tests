@@ -2,8 +2,8 @@ import json
 import server/access_test { Customer }
 import server/scenarios { Reply, TestClient, anonymous }
 import server/two_worlds
-import ./bodies { batch_of, quote_json }
-import ./desk { new_analyst, new_script, signed_in, with_server }
+import ./bodies { batch_of, position_json, quote_json }
+import ./desk { new_analyst, new_script, request_marks, signed_in, with_server }
 
 with scenarios
 
@@ -14,12 +14,7 @@ fn set_up_analyst(name: Str) -> Customer {
   _ = analyst.post("/quotes", quote_json(price: 10.0))
   _ = script.post("/quotes/bulk", batch_of([quote_json(price: 11.0)]))
   for path in ["/quotes", "/quotes.csv"] { _ = analyst.get("{path}?filter=price%3E1&sort=-price") }
-  _ = analyst.post(
-    "/marks",
-    `{"on":"2027-03-01","positions":[`
-      + quote_json(price: 1.0).replace(`"quoted_on":"2027-03-01",`, "").replace("price", "quantity")
-      + "]}",
-  )
+  _ = request_marks(analyst, [position_json()])
   skew = json.object().put("name", "{name} skew").put("filter", "price > 1").put("sort", "strike")
   _ = analyst.post("/filters", skew.finish())
   id = analyst.post("/filters", json.object().put("name", "{name} rates").finish()).int_at("id")

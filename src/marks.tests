@@ -3,35 +3,16 @@ import random
 import tasks
 import time { Date }
 import server/scenarios { Reply, TestClient, anonymous }
-import ./bodies { Variant, batch_of, quote_json, quote_of }
+import ./bodies {
+  Variant, batch_of, portfolio_of, position_json, position_of, quote_json, quote_of,
+}
 import ./desk {
-  fill_marking_book, float_at, listed_ids, new_analyst, new_script, rounded_at,
+  fill_marking_book, float_at, listed_ids, new_analyst, new_script, request_marks, rounded_at,
   with_old_marking_book, with_server,
 }
 import ./samples { Market, option }
 
 with scenarios
-
-// A call on ACME at the money, with a year to run. `changes` has the JSON of any fields that
-// differ.
-fn held(changes: [(Str, Str)] = []) -> Text {
-  var fields = Map<Str, Str>.of_pairs([
-    ("underlying", `"ACME"`),
-    ("kind", `"call"`),
-    ("strike", "100"),
-    ("expiry", `"2028-02-29"`),
-    ("spot", "100"),
-    ("rate", "0.05"),
-    ("quantity", "1"),
-  ])
-
-  for (name, value) in changes { fields[name] = value }
-  `{` + fields.map((name, value) => "\"{name}\":{value}").join(",") + `}`
-}
-
-fn ask(analyst: TestClient, positions: [Text], on: Str = "2027-03-01") -> Reply {
-  analyst.post("/marks", `{"on":"` + on + `","positions":[` + positions.join(",") + "]}")
-}
 
 // A mark's volatility and quotes.
 fn shown(reply: Reply, place: Int = 0) -> Text {
@@ -51,15 +32,15 @@ fn with_marking_book(scene: fn(TestClient)) {
 }
 
 fn expect_first_marks(ann: TestClient) {
-  put = held([("kind", `"put"`), ("strike", "90"), ("quantity", "-5")])
-  both = ask(ann, [held([("quantity", "10")]), put])
+  put = position_json(kind: :put, strike: 90.0, quantity: -5.0)
+  both = request_marks(ann, [position_json(quantity: 10.0), put])
   expect shown(both, 0) == "0.2000 from [1]" and shown(both, 1) == "0.2500 from [1,2]"
   expect first_price(both, 4) == "10.4506" and rounded_at(both, "marks.0.value", 3) == "104.506"
   expect rounded_at(both, "marks.1.price") == "3.7514"
   expect rounded_at(both, "marks.1.value", 3) == "-18.757"
   expect rounded_at(both, "total", 3) == "85.749"
 
-  moved = ask(ann, [held([("spot", "110")])])
+  moved = request_marks(ann, [position_json(spot: 110.0)])
   expect shown(moved) == "0.2000 from [1]" and first_price(moved, 3) == "17.663"
 }
 
@@ -73,43 +54,43 @@ test "the quotes that an earlier release saved give the same marks" {
 
 test "of the quotes at one place, one that's out of the money counts, and then the latest" {
   with_marking_book(ann => {
-    by_put = ask(ann, [held([("strike", "80")])])
+    by_put = request_marks(ann, [position_json(strike: 80.0)])
     expect shown(by_put) == "0.3000 from [2]" and first_price(by_put, 3) == "26.462"
     _ = ann.delete("/quotes/2")
-    by_call = ask(ann, [held([("strike", "80")])])
+    by_call = request_marks(ann, [position_json(strike: 80.0)])
     expect shown(by_call) == "0.2500 from [4]" and first_price(by_call, 4) == "25.4125"
 
     _ = ann.post("/quotes", quote_json(price: 14.2313))
-    expect shown(ask(ann, [held()])) == "0.3000 from [8]"
+    expect shown(request_marks(ann, [position_json()])) == "0.3000 from [8]"
 
     // At its own spot a call is out of the money and a put isn't, whatever the position's spot is.
     _ = ann.post("/quotes", quote_json(kind: :put, price: 5.5735))
-    expect shown(ask(ann, [held([("spot", "110")])])) == "0.3000 from [8]"
+    expect shown(request_marks(ann, [position_json(spot: 110.0)])) == "0.3000 from [8]"
     _ = ann.patch("/quotes/9", `{"spot":100.0001}`)
-    expect shown(ask(ann, [held()])) == "0.2000 from [9]"
+    expect shown(request_marks(ann, [position_json()])) == "0.2000 from [9]"
   })
 }
 
 test "an expiry that isn't quoted is marked from those on either side, or from the nearest" {
   with_marking_book(ann => {
-    inside = ask(ann, [held([("expiry", `"2027-10-06"`)])])
+    inside = request_marks(ann, [position_json(expiry: "2027-10-06")])
     expect shown(inside) == "0.2449 from [1,3]" and first_price(inside, 3) == "9.017"
-    lower = ask(ann, [held([("expiry", `"2027-10-06"`), ("strike", "90")])])
+    lower = request_marks(ann, [position_json(strike: 90.0, expiry: "2027-10-06")])
     expect shown(lower) == "0.2806 beyond [1,2,3]" and first_price(lower, 3) == "15.951"
-    expect shown(ask(ann, [held([("expiry", `"2027-04-01"`)])])) == "0.4000 beyond [3]"
-    expect shown(ask(ann, [held([("expiry", `"2029-03-01"`)])])) == "0.2000 beyond [1]"
+    expect shown(request_marks(ann, [position_json(expiry: "2027-04-01")])) == "0.4000 beyond [3]"
+    expect shown(request_marks(ann, [position_json(expiry: "2029-03-01")])) == "0.2000 beyond [1]"
   })
 }
 
 test "a quote is used only while it's firm" {
   with_marking_book(ann => {
-    remote = [held([("strike", "200")])]
-    expect shown(ask(ann, remote)) == "0.2000 beyond [1]"
+    remote = [position_json(strike: 200.0)]
+    expect shown(request_marks(ann, remote)) == "0.2000 beyond [1]"
     _ = ann.patch("/quotes/5", `{"tick":0.0001}`)
-    expect shown(ask(ann, remote)) == "0.2122 from [5]"
-      and first_price(ask(ann, remote), 4) == "0.0100"
+    expect shown(request_marks(ann, remote)) == "0.2122 from [5]"
+      and first_price(request_marks(ann, remote), 4) == "0.0100"
     _ = ann.patch("/quotes/5", `{"price":-1}`)
-    expect shown(ask(ann, remote)) == "0.2000 beyond [1]"
+    expect shown(request_marks(ann, remote)) == "0.2000 beyond [1]"
   })
 }
 
@@ -117,7 +98,8 @@ test "a quote is used only while it's firm" {
 test "an option that's all but worthless never has a negative price" {
   point = Point { id: 1, days: 1, strike: 100.0, volatility: 0.2, is_stale: false }
   for cents in 14_800..15_100 {
-    position = json.decode<Position>(held([("strike", "{cents}e-2"), ("expiry", `"2027-03-02"`)]))
+    position =
+      json.decode<Position>(position_json(strike: F64(cents) / 100.0, expiry: "2027-03-02"))
     expect mark(position, Date { year: 2027, month: 3, day: 1 }, [point]).price is some(least)
       and least >= 0.0
   }
@@ -131,25 +113,25 @@ fn unmarked(reason: Str) -> Text {
 
 test "a position that can't be marked says why, and the others are still marked" {
   with_marking_book(ann => {
-    today = ("expiry", `"2027-03-01"`)
-    vast = ("rate", "1000")
-    other = ("underlying", `"acme"`)
-    reply = ask(ann, [
-      held(),
-      held([today]),
-      held([vast]),
-      held([other]),
-      held([today, vast, other]),
-      held([vast, other]),
+    (today, vast, other) = ("2027-03-01", 1000.0, "acme")
+    reply = request_marks(ann, [
+      position_json(),
+      position_json(expiry: today),
+      position_json(rate: vast),
+      position_json(underlying: other),
+      position_json(underlying: other, expiry: today, rate: vast),
+      position_json(underlying: other, rate: vast),
     ])
     expect shown(reply) == "0.2000 from [1]" and reply.json_at("total") == "null"
     for i, reason in ["expired", "out_of_range", "no_firm_quotes", "expired", "out_of_range"] {
       expect reply.json_at("marks.{i + 1}") == unmarked(reason)
     }
 
-    expect ask(ann, [held()], "2027-03-02").json_at("marks.0") == unmarked("no_firm_quotes")
-    expect ask(ann, [held([other, ("quantity", "0")])]).json_at("total") == "null"
-    expect ask(ann, []).body == `{"marks":[],"total":0}`
+    expect request_marks(ann, [position_json()], "2027-03-02").json_at("marks.0")
+      == unmarked("no_firm_quotes")
+    expect request_marks(ann, [position_json(underlying: other, quantity: 0.0)]).json_at("total")
+      == "null"
+    expect request_marks(ann, []).body == `{"marks":[],"total":0}`
     expect listed_ids(ann, "/quotes").size == 7
   })
 }
@@ -163,37 +145,37 @@ test "a malformed request is refused, with the field at fault" {
       ("rate", "1e999"),
       ("dividend_yield", "null"),
       ("underlying", `"ACME\u00a0"`),
-      ("underlying", `"Z\u0000D"`),
+      ("underlying", `"AC\u0000ME"`),
       ("expiry", `"0000-01-01"`),
       ("quantity", "1000000000000.001"),
       ("quantity", "-1000000000001"),
       ("quantity", "null"),
       ("price", "10"),
     ] {
-      refused = ask(ann, [held(), held([(field, value)])])
+      refused = request_marks(ann, [position_json(), position_json(raw: [(field, value)])])
       expect refused.status() == 400 and refused.text_at("field") == "positions[1].{field}"
     }
 
     for (refused, field) in [
-      (ask(ann, [held()], "2027-02-29"), "on"),
-      (ask(ann, [held()], "0000-01-01"), "on"),
-      (ask(ann, List.filled(1001, held())), "positions"),
-      (ann.post("/marks?on=2027-03-02", `{"on":"2027-03-01","positions":[]}`), "on"),
+      (request_marks(ann, [position_json()], "2027-02-29"), "on"),
+      (request_marks(ann, [position_json()], "0000-01-01"), "on"),
+      (request_marks(ann, List.filled(1001, position_json())), "positions"),
+      (ann.post("/marks?on=2027-03-02", portfolio_of([], "2027-03-01")), "on"),
     ] {
       expect refused.status() == 400 and refused.text_at("field") == field
     }
 
-    for quantity in ["1e12", "-1e12", "0", "0.5"] {
-      expect ask(ann, [held([("quantity", quantity)])]).status() == 200
+    for quantity in [1e12, -1e12, 0.0, 0.5] {
+      expect request_marks(ann, [position_json(quantity: quantity)]).status() == 200
     }
   })
 }
 
 test "a name that means something in a Postgres array finds its own quotes" {
   with_marking_book(ann => {
-    for i, name in [`"NULL"`, `"ACME,ACME"`, `"{ACME}"`, `"\"ACME\""`, `"Z\\ED"`] {
-      _ = ann.post("/quotes", quote_json(raw: [("underlying", name)]))
-      expect shown(ask(ann, [held([("underlying", name)])])) == "0.2000 from [{8 + i}]"
+    for i, name in ["NULL", "ACME,ACME", `{ACME}`, `"ACME"`, `A\CME`] {
+      _ = ann.post("/quotes", quote_json(underlying: name))
+      expect shown(request_marks(ann, [position_json(underlying: name)])) == "0.2000 from [{8 + i}]"
     }
   })
 }
@@ -202,28 +184,24 @@ test "the most extreme numbers and dates are marked, or are out of range" {
   with_marking_book(ann => {
     for size in ["5e-324", "1e-99", "1e99", "1.7976931348623157e308"] {
       for field in ["strike", "spot", "rate", "dividend_yield"] {
-        reply = ask(ann, [held([(field, size), ("quantity", "-1e12")])])
+        reply = request_marks(ann, [position_json(quantity: -1e12, raw: [(field, size)])])
         expect reply.json_at("marks.0") == unmarked("out_of_range")
           or float_at(reply, "total") <= 0.0
       }
     }
 
-    expect shown(ask(ann, [held([("expiry", `"9999-12-31"`), ("rate", "0")])]))
+    expect shown(request_marks(ann, [position_json(expiry: "9999-12-31", rate: 0.0)]))
       == "0.2000 beyond [1]"
-    expect ask(ann, [held([("rate", "0")])], "0001-01-01").json_at("marks.0")
+    expect request_marks(ann, [position_json(rate: 0.0)], "0001-01-01").json_at("marks.0")
       == unmarked("no_firm_quotes")
   })
 }
 
 test "a script's key can't ask for marks" {
   with_marking_book(ann => {
-    expect ask(new_script(ann).0, [held()]).status() == 401
-    expect ask(anonymous(), [held()]).status() == 401
+    expect request_marks(new_script(ann).0, [position_json()]).status() == 401
+    expect request_marks(anonymous(), [position_json()]).status() == 401
   })
-}
-
-fn held_yak(strike: Str = "100") -> Text {
-  held([("underlying", `"ACME"`), ("spot", "103"), ("strike", strike)])
 }
 
 // Saves quotes 1 to 3. The spot has moved since quote 1, and quote 2's price hasn't.
@@ -248,14 +226,16 @@ fn with_warning(reply: Reply, place: Int = 0) -> Text {
 
 test "a mark names those of its quotes whose price stayed put while the spot moved" {
   with_stale_quote(ann => {
-    yaks = [held_yak(), held_yak("105"), held_yak("110")]
-    reply = ask(ann, yaks + [held_yak().replace("ACME", "GNU")], "2027-03-02")
+    held = [100.0, 105.0, 110.0].map(strike => position_json(strike: strike, spot: 103.0))
+    reply =
+      request_marks(ann, held + [position_json(underlying: "BOLT", spot: 103.0)], "2027-03-02")
     expect with_warning(reply, 0) == "0.1439 from [2], stale [2]"
     expect with_warning(reply, 1) == "0.1724 from [2,3], stale [2]"
     expect with_warning(reply, 2) == "0.2010 from [3], stale []"
     expect reply.json_at("marks.3") == unmarked("no_firm_quotes")
-    expect rounded_at(ask(ann, yaks, "2027-03-02"), "total") == "26.5747"
-    expect with_warning(ask(ann, [held_yak()])) == "0.2000 from [1], stale []"
+    expect rounded_at(request_marks(ann, held, "2027-03-02"), "total") == "26.5747"
+    expect with_warning(request_marks(ann, [position_json(spot: 103.0)]))
+      == "0.2000 from [1], stale []"
   })
 }
 
@@ -267,7 +247,8 @@ test "the warning follows fixes to a quote and to the one before it" {
       (2, `{"price":12.40}`, "0.1993 from [2], stale []"),
     ] {
       expect ann.patch("/quotes/{id}", fix).status() == 200
-      expect with_warning(ask(ann, [held_yak()], "2027-03-02")) == expected
+      expect with_warning(request_marks(ann, [position_json(spot: 103.0)], "2027-03-02"))
+        == expected
     }
   })
 }
@@ -304,12 +285,6 @@ fn Offer.submission(self) -> Text {
   }
 
   quote_of(terms, if @flaw is :coarse_tick { 5.0 } else { 0.01 })
-}
-
-fn position_of(terms: Terms) -> Text {
-  json.encode(Terms { ..copy terms, price: -3.0 })
-    .replace(`"quoted_on":"2027-03-01",`, "")
-    .replace("price", "quantity")
 }
 
 // From here to `plain_mark` are README.md's three steps as they're worded, over the whole book.
@@ -404,7 +379,9 @@ fn expect_plain_marks(offers: [Offer]) {
     }
 
     places = every_place()
-    marks = json.decode<Marks>(ask(ann, places.map(place => position_of(place.terms()))).body).marks
+    marks = json.decode<Marks>(
+      request_marks(ann, places.map(place => position_of(place.terms(), -3.0))).body
+    ).marks
     for i, place in places {
       (given, terms) = (marks[i], place.terms())
       expected = plain_mark(firm, terms) else {
@@ -467,13 +444,9 @@ test "a reply sees the book at one moment, while quotes are being saved" {
       quote_json(underlying: "BOLT"),
     ])
     _ = bo.post("/quotes/bulk", batch)
-    position = held([("expiry", `"2027-10-06"`)])
+    held = ["ACME", "BOLT"].map(name => position_json(underlying: name, expiry: "2027-10-06"))
     replies = simulate(only: [], () => tasks.map_index(6, i => {
-      if i % 2 == 0 {
-        bo.post("/quotes/bulk", batch)
-      } else {
-        ask(ann, [position, position.replace("ACME", "BOLT")])
-      }
+      if i % 2 == 0 { bo.post("/quotes/bulk", batch) } else { request_marks(ann, held) }
     }))
 
     for i in 1..6 by 2 {
@@ -511,16 +484,15 @@ fn expect_plain_warnings(ann: TestClient, sightings: [Sighting]) -> Int {
   is_stale = List.filled_by(sightings.size, i => looks_stale(ann.get("/quotes/{i + 1}")))
   var positions = List<Text>(), warnings = 0
   for strike in 90..=120 by 5 {
-    position = held_yak("{strike}")
     positions.append([
-      position.replace("2028-02-29", "2028-03-01"),
-      position.replace("ACME", "acme"),
+      position_json(strike: F64(strike), spot: 103.0),
+      position_json(strike: F64(strike), expiry: "2028-03-01", spot: 103.0),
+      position_json(underlying: "acme", strike: F64(strike), spot: 103.0),
     ])
-    positions.push(position)
   }
 
   for day in 1..=3 {
-    reply = ask(ann, positions, "2027-03-0{day}")
+    reply = request_marks(ann, positions, "2027-03-0{day}")
     for i in 0..positions.size {
       used = json.decode<List<Int>>(reply.json_at("marks.{i}.quotes"))
       expect reply.json_at("marks.{i}.stale") == json.encode(used.filter(id => is_stale[id - 1]))
@@ -559,7 +531,10 @@ test "a warning is from the same moment as its mark, while quotes are being save
   with_stale_quote(ann => {
     bo = new_analyst("bo")
     replies = simulate(only: [], () => tasks.map_index(6, i => {
-      if i % 2 == 1 { return ask(ann, [held_yak()], "2027-03-02") }
+      if i % 2 == 1 {
+        return request_marks(ann, [position_json(spot: 103.0)], "2027-03-02")
+      }
+
       bo.post("/quotes/bulk", batch_of([
         quote_json(quoted_on: "2027-03-01", spot: 100.0, price: F64(11 + i)),
         quote_json(quoted_on: "2027-03-02", spot: 103.0, price: F64(11 + i)),

@@ -2,9 +2,11 @@ import json
 import sql { Sql }
 import server/scenarios { TestClient, anonymous, checkpoint, start, wait, wait_for }
 import server/test_db
-import ./bodies { quote_of }
+import ./bodies { position_json, quote_of }
 import ./book { Quote }
-import ./desk { before_upgrade, new_analyst, with_old_database, write_as_old_release }
+import ./desk {
+  before_upgrade, new_analyst, request_marks, with_old_database, write_as_old_release,
+}
 import ./pricing { Curve }
 import ./samples { Market }
 import ./terms { Terms }
@@ -58,8 +60,7 @@ fn expect_mended_book(ann: TestClient) {
   expect solution_of(ann, 3) == `"solved" null 0.2000004377930295 0.37524039003963505 true`
   expect solution_of(ann, 4) == `"rejected" "below_discounted_intrinsic_value" null null false`
 
-  tiny = `{"underlying":"TINY","kind":"call","strike":100,"expiry":"2028-01-28","spot":100,"rate":0,"quantity":1}`
-  marked = ann.post("/marks", `{"on":"2027-03-01","positions":[` + tiny + "]}")
+  marked = request_marks(ann, [position_json(underlying: "TINY", expiry: "2028-01-28", rate: 0.0)])
   expect marked.text_at("marks.0.reason") == "no_firm_quotes"
 }
 
