@@ -128,6 +128,10 @@ pub fn float_at(reply: Reply, path: Str) -> F64 {
   reply.json_at(path).to_float() else panic("it's a number")
 }
 
+pub fn save_filter(analyst: TestClient, name: Str, filter: Str) -> Reply {
+  analyst.post("/filters", json.object().put("name", name).put("filter", filter).finish())
+}
+
 pub fn request_marks(client: TestClient, positions: [Text], on: Str = "2027-03-01") -> Reply {
   client.post("/marks", portfolio_of(positions, on))
 }

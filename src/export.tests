@@ -9,6 +9,10 @@ with scenarios
 
 fn cells(reply: Reply) -> List<List<Text>> { csv.rows(reply.body.trim_prefix("\u{feff}"), ',') }
 
+const column_names: Str =
+  "id,underlying,kind,strike,expiry,quoted_on,spot,rate,dividend_yield,price,"
+    + "status,volatility,reason,lower_bound,upper_bound,iterations,tick,vega,firm"
+
 test "an export has the matching quotes, with every digit of each volatility" {
   with_server(() => {
     ann = new_analyst("ann")
@@ -18,9 +22,7 @@ test "an export has the matching quotes, with every digit of each volatility" {
     exported = ann.get("/quotes.csv?underlying=ACME&expiry=2028-02-29&sort=-id")
     expect exported.header("content-type") == "text/csv; charset=utf-8"
     [header, rejected, solved] = cells(exported) else panic("there are three lines")
-    expect header.join(",")
-      == "id,underlying,kind,strike,expiry,quoted_on,spot,rate,dividend_yield,price,"
-        + "status,volatility,reason,lower_bound,upper_bound,iterations,tick,vega,firm"
+    expect header.join(",") == column_names
     expect rejected[..13].join(",")
       == "2,ACME,call,100,2028-02-29,2027-03-01,100,0.05,0,101,rejected,,above_upper_bound"
     expect solved[11] == ann.get("/quotes/1").json_at("volatility")
@@ -29,10 +31,13 @@ test "an export has the matching quotes, with every digit of each volatility" {
   })
 }
 
-test "an empty export has its header, and a bad search gets an error" {
+test "an empty export is a file with just its header, and a bad search gets an error" {
   with_server(() => {
     ann = new_analyst("ann")
-    expect cells(ann.get("/quotes.csv")).size == 1
+    exported = ann.get("/quotes.csv")
+    expect exported.header("content-disposition")
+      == `attachment; filename="quotes.csv"; filename*=UTF-8''quotes.csv`
+    expect exported.bytes() == concat([[0xef, 0xbb, 0xbf], column_names, "\r\n"])
     expect ann.get("/quotes.csv?sort=delta").status() == 400
   })
 }

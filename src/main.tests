@@ -1,9 +1,9 @@
 import json
 import server/access_test { Customer }
-import server/scenarios { Reply, TestClient, anonymous }
+import server/scenarios { TestClient, anonymous }
 import server/two_worlds
 import ./bodies { batch_of, position_json, quote_json }
-import ./desk { new_analyst, new_script, request_marks, signed_in, with_server }
+import ./desk { new_analyst, new_script, request_marks, save_filter, signed_in, with_server }
 
 with scenarios
 
@@ -40,10 +40,6 @@ test "analysts share the book and nothing else, and strangers reach nothing" {
     :shared_reply("GET /filters/:id/quotes"),
     :shared_reply("GET /filters/:id/quotes.csv"),
   ])
-}
-
-fn save_filter(analyst: TestClient, name: Str, filter: Str) -> Reply {
-  analyst.post("/filters", json.object().put("name", name).put("filter", filter).finish())
 }
 
 // Filters are numbered across the team, so a new one's id counts the others' (see NOTES.md). The

@@ -253,6 +253,29 @@ test "the warning follows fixes to a quote and to the one before it" {
   })
 }
 
+test "a rejected quote can make the next one stale, which changes nothing else in a mark" {
+  with_server(() => {
+    ann = new_analyst("ann")
+    earlier = ann.post("/quotes", quote_json(quoted_on: "2027-02-26", spot: 110.0))
+    expect earlier.text_at("status") == "rejected"
+    _ = ann.post("/quotes", quote_json())
+
+    held = [position_json(quantity: 0.5), position_json(quantity: 0.0)]
+    warned = request_marks(ann, held)
+    expect rounded_at(warned, "marks.0.value") == "5.2253"
+      and warned.json_at("marks.1.value") == "0"
+    expect rounded_at(warned, "total") == "5.2253"
+    for i in 0..2 {
+      expect with_warning(warned, i) == "0.2000 from [2], stale [2]"
+    }
+
+    expect ann.delete("/quotes/1").status() == 204
+    var expected = json.decode<Marks>(warned.body)
+    for edit each_mark in expected.marks { each_mark.stale = [] }
+    expect request_marks(ann, held).body == json.encode(expected)
+  })
+}
+
 // There are few places, so that quotes often share one, and positions fall on, between and beyond.
 type Step = Int where 0 <= it <= 6
 

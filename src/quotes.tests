@@ -122,6 +122,25 @@ test "a fix is solved again, and no old volatility or reason survives it" {
   })
 }
 
+test "a fix may be empty, change the yield, or leave the quote expired" {
+  with_server(() => {
+    ann = new_analyst("ann")
+    saved = ann.post("/quotes", quote_json())
+    expect ann.patch("/quotes/1", `{}`).body == saved.body
+
+    paying = ann.patch("/quotes/1", `{"dividend_yield":0.02}`)
+    expect rounded_at(paying, "volatility") == "0.2323"
+    expect rounded_at(paying, "upper_bound") == "98.0199"
+
+    expired = ann.patch("/quotes/1", `{"quoted_on":"2028-02-29"}`)
+    expect expired.text_at("status") == "rejected" and expired.text_at("reason") == "expired"
+    expect expired.int_at("iterations") == 0 and expired.json_at("firm") == "false"
+    for name in ["volatility", "vega", "lower_bound", "upper_bound"] {
+      expect expired.json_at(name) == "null"
+    }
+  })
+}
+
 test "each quote comes back with its tick, its vega and whether it's firm" {
   with_server(() => {
     ann = new_analyst("ann")
@@ -248,6 +267,26 @@ test "a malformed or oversized batch saves nothing" {
     expect ann.post("/quotes/bulk", batch_of(List.filled(1001, quote_json(price: 10.0)))).status()
       == 400
     expect quote_count() == "0"
+  })
+}
+
+test "a batch may have 1 MiB, and not a byte more" {
+  with_server(() => {
+    ann = new_analyst("ann")
+    batch = batch_of([quote_json()])
+    expect ann.post("/quotes/bulk", batch.pad_end(1_048_576)).status() == 201
+    expect ann.post("/quotes/bulk", batch.pad_end(1_048_577)).status() == 413
+    expect quote_count() == "1"
+  })
+}
+
+test "an idempotency key can't be used again for another batch" {
+  with_server(() => {
+    ann = new_analyst("ann").with_header("idempotency-key", "morning run")
+    expect ann.post("/quotes/bulk", batch_of([quote_json()])).status() == 201
+    refused = ann.post("/quotes/bulk", batch_of([quote_json(price: 11.0)]))
+    expect refused.status() == 409 and refused.text_at("code") == "key_reused"
+    expect quote_count() == "1"
   })
 }
 

@@ -1,7 +1,7 @@
 import tasks
 import server/scenarios
 import ./bodies { quote_json }
-import ./desk { fill_book, listed_ids, new_analyst, with_server }
+import ./desk { fill_book, listed_ids, new_analyst, save_filter, with_server }
 
 with scenarios
 
@@ -38,6 +38,19 @@ test "a filter that can't run, or whose name is taken, isn't saved" {
     statuses = tasks.map_index(2, _ => ann.post("/filters", dear_acme).status())
     expect statuses.sorted() == [201, 409]
     expect ann.get("/filters").int_at("items.size") == 1
+  })
+}
+
+test "a filter's name may have 200 characters, and its condition 4,000 bytes" {
+  with_server(() => {
+    ann = new_analyst("ann")
+    expect save_filter(ann, "é".repeat(200), "").status() == 201
+    long_name = save_filter(ann, "é".repeat(201), "")
+    expect long_name.status() == 400 and long_name.text_at("field") == "name"
+
+    expect save_filter(ann, "Longest", "price > 0".pad_end(4000)).status() == 201
+    long_filter = save_filter(ann, "Too long", "price > 0".pad_end(4001))
+    expect long_filter.status() == 400 and long_filter.text_at("field") == "filter"
   })
 }
 

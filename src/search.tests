@@ -311,6 +311,15 @@ test "a misspelled word in a filter is refused by name, and doesn't look like an
   })
 }
 
+test "a filter with several misspelled words is told of the first" {
+  with_server(() => {
+    filter = `kind = "Put" or status = "Rejected"`
+    refused = new_analyst("ann").get("/quotes?filter={filter.percent_encode()}")
+    expect_names(refused, "Put")
+    expect refused.text_at("field") == "filter" and not refused.contains("Rejected")
+  })
+}
+
 test "such a filter that an earlier release saved is listed and can be deleted, but doesn't run" {
   with_server(() => {
     ann = new_analyst("ann")

@@ -6,6 +6,15 @@ import ./samples { spaces }
 
 with scenarios
 
+test "an underlying may have 64 characters, however many bytes they take" {
+  with_server(() => {
+    ann = new_analyst("ann")
+    expect ann.post("/quotes", quote_json(underlying: "é".repeat(64))).status() == 201
+    refused = ann.post("/quotes", quote_json(underlying: "é".repeat(65)))
+    expect refused.status() == 400 and refused.text_at("field") == "underlying"
+  })
+}
+
 test "an underlying that's pasted with an unseen space at one end is refused" {
   with_server(() => {
     ann = new_analyst("ann")
