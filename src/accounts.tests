@@ -3,8 +3,8 @@ import server/scenarios {
 }
 import ./bodies { batch_of, quote_json }
 import ./desk {
-  credentials, new_analyst, new_script, password_of, restart_with_admin, signed_in, with_server,
-  write_as_old_release,
+  account_id, credentials, disable, enable, new_analyst, new_script, password_of,
+  restart_with_admin, signed_in, submit, with_server, write_as_old_release,
 }
 
 with scenarios
@@ -45,30 +45,21 @@ test "a disabled analyst is shut out, and their quotes stay in the book" {
   with_server(() => {
     (ann, admin) = (new_analyst("ann"), signed_in("admin"))
     _ = ann.post("/quotes", quote_json(price: 10.0))
-    id = admin.get("/analysts").text_at("items.1.id")
-    expect ann.post("/analysts/{id}/disable", "").status() == 403
-    expect admin.post("/analysts/{id}/disable", "").status() == 204
+    expect ann.post("/analysts/{account_id(admin, "ann")}/disable", "").status() == 403
+    expect disable(admin, "ann") == 204
     expect ann.get("/quotes/1").status() == 401
     expect anonymous().post("/login", credentials("ann")).status() == 403
     expect admin.get("/quotes/1").status() == 200
 
-    expect admin.post("/analysts/{id}/enable", "").status() == 204
+    expect enable(admin, "ann") == 204
     expect signed_in("ann").get("/quotes/1").status() == 200
   })
-}
-
-// Has `admin` disable or enable the member who joined at `place`, from 0, and returns the status.
-fn ask(admin: TestClient, action: Str, place: Int) -> Int {
-  id = admin.get("/analysts").text_at("items.{place}.id")
-  admin.post("/analysts/{id}/{action}", "").status()
 }
 
 fn is_shut_out(name: Str) -> Bool {
   reply = anonymous().post("/login", credentials(name))
   reply.status() == 403 and reply.text_at("code") == "shut_out"
 }
-
-fn submit(script: TestClient) -> Int { script.post("/quotes/bulk", batch_of([])).status() }
 
 test "a new admin shuts out the one who left, and a restart doesn't undo that" {
   with_server(() => {
@@ -78,22 +69,22 @@ test "a new admin shuts out the one who left, and a restart doesn't undo that" {
 
     restart_with_admin("second")
     second = signed_in("second")
-    expect ask(admin, "disable", 1) == 403
-    expect ask(second, "disable", 0) == 204
+    expect disable(admin, "second") == 403
+    expect disable(second, "admin") == 204
     expect admin.get("/quotes").status() == 401 and submit(script) == 401
     expect is_shut_out("admin")
     expect second.get("/quotes/1").body == saved.body
-    expect ask(second, "disable", 1) == 403
+    expect disable(second, "second") == 403
 
     restart_with_admin("admin")
     expect is_shut_out("admin")
-    expect ask(second, "enable", 0) == 204
-    expect ask(signed_in("admin"), "disable", 1) == 403
+    expect enable(second, "admin") == 204
+    expect disable(signed_in("admin"), "second") == 403
     expect admin.get("/quotes").status() == 401 and submit(script) == 401
 
     restart_with_admin("third")
     third = signed_in("third")
-    expect ask(third, "disable", 0) == 204 and ask(third, "disable", 1) == 204
+    expect disable(third, "admin") == 204 and disable(third, "second") == 204
   })
 }
 
@@ -107,10 +98,10 @@ test "a start warns about the admin's name only if no working admin has it" {
   with_server(() => {
     _ = new_analyst("ann")
     for name in ["admin", "admin", "second", "second", "admin"] { expect not start_warns(name) }
-    expect ask(signed_in("second"), "disable", 0) == 204
+    expect disable(signed_in("second"), "admin") == 204
     expect start_warns("admin")
     expect not start_warns("second")
-    expect ask(signed_in("second"), "enable", 0) == 204
+    expect enable(signed_in("second"), "admin") == 204
     expect not start_warns("admin")
   })
 }
@@ -122,16 +113,16 @@ type Starts = List<Name> where it.size <= 5
 // The admins of an old database are all in its first `generation`, and an analyst is in none.
 data Person { name: Text, generation: Int? }
 
-// Has `admin` disable and then enable the person at `place`, who has a session and a key.
-fn expect_shut_out_and_let_back(admin: TestClient, name: Str, place: Int) {
+// Has `admin` disable and then enable a person who has a session and a key.
+fn expect_shut_out_and_let_back(admin: TestClient, name: Str) {
   session = signed_in(name)
   (script, _) = new_script(session)
-  expect ask(admin, "disable", place) == 204
+  expect disable(admin, name) == 204
   expect is_shut_out(name) and session.get("/quotes").status() == 401 and submit(script) == 401
 
   restart_with_admin(name)
   expect is_shut_out(name)
-  expect ask(admin, "enable", place) == 204
+  expect enable(admin, name) == 204
   expect signed_in(name).get("/quotes").status() == 200
   expect session.get("/quotes").status() == 401 and submit(script) == 401
 }
@@ -153,11 +144,13 @@ fn expect_seniority_after(starts: [Name], take first_admins: List<Text>) {
       continue
     }
 
+    listed = client.get("/analysts")
     for place, other in people {
+      expect listed.text_at("items.{place}.name") == other.name
       if other.generation is some(theirs) and theirs >= own {
-        expect ask(client, "disable", place) == 403 and ask(client, "enable", place) == 403
+        expect disable(client, other.name) == 403 and enable(client, other.name) == 403
       } else {
-        expect_shut_out_and_let_back(client, other.name, place)
+        expect_shut_out_and_let_back(client, other.name)
       }
     }
   }

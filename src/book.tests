@@ -61,12 +61,18 @@ test "the database keeps the most extreme numbers and dates" {
 // There are few slots, so that actions often meet at one quote, or at one that's gone.
 type Slot = Int where 1 <= it <= 4
 type Pricing = fair | too_cheap | too_dear
-data Offer { market: Market, pricing: Pricing }
+data MarketQuote { market: Market, pricing: Pricing }
 
-type Action = add(Offer, Offer) | fix(Slot, Offer) | fix_price(Slot, Pricing) | delete(Slot) | crash
+type Action =
+  | add(MarketQuote, MarketQuote)
+  | fix(Slot, MarketQuote)
+  | fix_price(Slot, Pricing)
+  | delete(Slot)
+  | crash
+
 type Actions = List<Action> where it.size <= 12
 
-fn Offer.terms(self) -> Terms {
+fn MarketQuote.terms(self) -> Terms {
   (lower, upper) = (@market.textbook_price(1e-15), @market.textbook_price(1e6))
   @market.quoted_at(match @pricing {
     :fair => @market.textbook_price(@market.volatility()).clamp(lower + 1e-9, upper - 1e-9)
@@ -85,7 +91,7 @@ fn expect_textbook_firmness(market: Market, quote: Quote) {
 }
 
 // Judges a quote by the textbook's formula alone.
-fn Offer.expect_in(self, quote: Quote) {
+fn MarketQuote.expect_in(self, quote: Quote) {
   (terms, solution) = (quote.terms.value, quote.solution.value)
   expect terms == @terms()
   expect solution.lower_bound is some(lower) and lower.is_near(@market.textbook_price(1e-15), 1e-11)
@@ -99,12 +105,12 @@ fn Offer.expect_in(self, quote: Quote) {
   }
 }
 
-test "the book agrees with a plain map of offers, after any adds, fixes and deletes" (
+test "the book agrees with a plain map of quotes, after any adds, fixes and deletes" (
   actions: Actions,
 ) {
   with_server(() => {
     ann = new_analyst("ann")
-    var model = Map<Int, Offer>()
+    var model = Map<Int, MarketQuote>()
     for action in actions {
       match action {
         :add(first, second) => {
@@ -113,14 +119,14 @@ test "the book agrees with a plain map of offers, after any adds, fixes and dele
           model[saved.int_at("quotes.0.id")] = first
           model[saved.int_at("quotes.1.id")] = second
         }
-        :fix(id, offer) => {
-          status = ann.patch("/quotes/{id}", quote_of(offer.terms())).status()
+        :fix(id, sent) => {
+          status = ann.patch("/quotes/{id}", quote_of(sent.terms())).status()
           expect status == if model.has(id) { 200 } else { 404 }
-          if model.has(id) { model[id] = offer }
+          if model.has(id) { model[id] = sent }
         }
-        :fix_price(id, pricing) => if edit model.get(id) is some(offer) {
-          offer.pricing = pricing
-          patch = json.object().put("price", offer.terms().price).finish()
+        :fix_price(id, pricing) => if edit model.get(id) is some(sent) {
+          sent.pricing = pricing
+          patch = json.object().put("price", sent.terms().price).finish()
           expect ann.patch("/quotes/{id}", patch).status() == 200
         }
         :delete(id) => {
@@ -135,8 +141,8 @@ test "the book agrees with a plain map of offers, after any adds, fixes and dele
 
       listed = ann.get("/quotes")
       expect listed.int_at("items.size") == model.size
-      for i, offer in model.values() {
-        offer.expect_in(json.decode<Quote>(listed.json_at("items.{i}")))
+      for i, sent in model.values() {
+        sent.expect_in(json.decode<Quote>(listed.json_at("items.{i}")))
       }
     }
   })

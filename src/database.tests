@@ -40,6 +40,7 @@ test "the database refuses a row that contradicts itself, whoever writes it" {
       == "unconverged_is_not_rejected"
     expect refusal("update quote set volatility = null where id = 1")
       == "only_solved_has_volatility"
+    expect refusal("update quote set volatility = 0.2 where id = 2") == "only_solved_has_volatility"
     expect refusal("update quote set volatility = 'NaN' where id = 1") == "quote_volatility_check"
     expect refusal("update quote set iterations = 1 where id = 2") == "rejected_before_iterating"
     expect refusal("update quote set vega = 0 where id = 2") == "vega_goes_with_volatility"
@@ -55,16 +56,5 @@ test "the quotes that an earlier release saved gain a tick and a vega, and can b
     expect_marking_book(ann)
     expect ann.get("/quotes/1").json_at("volatility") == "0.2000004377930246"
     expect ann.patch("/quotes/5", `{"tick":0.0001}`).json_at("firm") == "true"
-  })
-}
-
-test "a price that's exactly on a bound that was shown is saved as solved" {
-  with_server(() => {
-    ann = new_analyst("ann")
-    add_each_outcome(ann)
-    for bound in ["lower_bound", "upper_bound"] {
-      fix = `{"price":` + ann.get("/quotes/2").json_at(bound) + "}"
-      expect ann.patch("/quotes/2", fix).text_at("status") == "solved"
-    }
   })
 }

@@ -71,6 +71,24 @@ pub fn new_analyst(name: Str) -> TestClient {
   signed_in(name)
 }
 
+pub fn account_id(admin: TestClient, name: Str) -> Text {
+  listed = admin.get("/analysts")
+  for i in 0..listed.int_at("items.size") {
+    if listed.text_at("items.{i}.name") == name { return listed.text_at("items.{i}.id") }
+  }
+
+  panic("somebody has that name")
+}
+
+// These two return the reply's status.
+pub fn disable(admin: TestClient, name: Str) -> Int {
+  admin.post("/analysts/{account_id(admin, name)}/disable", "").status()
+}
+
+pub fn enable(admin: TestClient, name: Str) -> Int {
+  admin.post("/analysts/{account_id(admin, name)}/enable", "").status()
+}
+
 // Saves quotes 1 to 7, of which the first four are firm.
 pub fn fill_marking_book(analyst: TestClient) {
   batch = batch_of([
@@ -144,6 +162,11 @@ pub fn new_script(analyst: TestClient) -> (TestClient, Text) {
   script =
     as_user("{analyst.name}'s script").with_header("authorization", "Bearer {made.text_at("key")}")
   (script, made.text_at("id"))
+}
+
+// Sends a batch of one quote, and returns the reply's status.
+pub fn submit(client: TestClient) -> Int {
+  client.post("/quotes/bulk", batch_of([quote_json()])).status()
 }
 
 // Saves quotes 1 to 5. In order of volatility the solved ones are 4, 1 and 3.

@@ -3,7 +3,7 @@ import json
 import tasks
 import server/scenarios { Reply, TestClient, wait, write }
 import ./bodies { batch_of, quote_json }
-import ./desk { fill_book, new_analyst, signed_in, with_server }
+import ./desk { disable, fill_book, new_analyst, signed_in, with_server }
 
 with scenarios
 
@@ -115,7 +115,7 @@ fn as_a_word(name: Text) -> Text {
   csv.rows(sheet.take_text(), ',')[0][0]
 }
 
-test "a month with a digit gets one ', however it's written, and other names are left as they were" (
+test "a month with a digit gets one ', however it's written, and a near miss is written as any word is" (
   capitals: u16,
   fillers: Fillers,
 ) {
@@ -201,8 +201,7 @@ test "an export is cut off soon after its analyst is shut out" {
     (ann, admin) = (new_analyst("ann"), signed_in("admin"))
     fill_large_book(ann)
     begin_export(ann, "/quotes.csv")
-    id = admin.get("/analysts").text_at("items.1.id")
-    expect admin.post("/analysts/{id}/disable", "").status() == 204
+    expect disable(admin, "ann") == 204
     wait(31s)
     expect finish_export().end is :truncated
   })

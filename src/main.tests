@@ -42,8 +42,7 @@ test "analysts share the book and nothing else, and strangers reach nothing" {
   ])
 }
 
-// Filters are numbered across the team, so a new one's id counts the others' (see NOTES.md). The
-// next test shows that saving one gives away no more than that.
+// Filters are numbered across the team, so a new one's id counts the others' (see NOTES.md).
 test "nobody else can tell that an analyst has a filter or a key, but by a new filter's id" {
   set_time_limit(10m)
   two_worlds.run(with_server, except: ["POST /filters"], worlds => {
@@ -58,6 +57,7 @@ test "nobody else can tell that an analyst has a filter or a key, but by a new f
   })
 }
 
+// This tries `POST /filters` too, so saving a filter gives away no more than the team's count.
 test "another analyst can't tell what a filter is called, or what it looks for" {
   set_time_limit(10m)
   two_worlds.run(with_server, worlds => {

@@ -48,7 +48,7 @@ test "positions are priced on their own terms, and their values are added up" {
   with_marking_book(expect_first_marks)
 }
 
-test "the quotes that an earlier release saved give the same marks" {
+test "positions are marked from the quotes that a release without vegas saved" {
   with_old_marking_book(() => expect_first_marks(new_analyst("ann")))
 }
 
@@ -239,7 +239,7 @@ test "a mark names those of its quotes whose price stayed put while the spot mov
   })
 }
 
-test "the warning follows fixes to a quote and to the one before it" {
+test "a mark's stale quotes follow fixes to a quote and to the one before it" {
   with_stale_quote(ann => {
     for (id, fix, expected) in [
       (1, `{"spot":103}`, "0.1439 from [2], stale []"),
@@ -289,8 +289,8 @@ data Place {
 
 type Flaw = sound | coarse_tick | bad_price | other_day
 type Percent = Int where 20 <= it <= 90
-data Offer { place: Place, volatility_percent: Percent, flaw: Flaw }
-type Offers = List<Offer> where it.size <= 60
+data PlacedQuote { place: Place, volatility_percent: Percent, flaw: Flaw }
+type PlacedQuotes = List<PlacedQuote> where it.size <= 60
 
 fn Place.terms(self) -> Terms {
   (spot, strike) = (F64(70 + 10 * @spot_step), F64(70 + 10 * @strike_step))
@@ -298,7 +298,7 @@ fn Place.terms(self) -> Terms {
   if @is_other_name { Terms { ..terms, underlying: "BOLT" } } else { terms }
 }
 
-fn Offer.submission(self) -> Text {
+fn PlacedQuote.submission(self) -> Text {
   var terms = @place.terms()
   if @flaw is :other_day { terms.quoted_on = Date { year: 2027, month: 3, day: 2 } }
   terms.price = if @flaw is :bad_price {
@@ -390,12 +390,12 @@ fn every_place() -> List<Place> {
   })
 }
 
-fn expect_plain_marks(offers: [Offer]) {
+fn expect_plain_marks(book: [PlacedQuote]) {
   with_server(() => {
     ann = new_analyst("ann")
-    saved = ann.post("/quotes/bulk", batch_of(offers.map(offer => offer.submission())))
+    saved = ann.post("/quotes/bulk", batch_of(book.map(placed => placed.submission())))
     var firm = List<Firm>()
-    for i in 0..offers.size {
+    for i in 0..book.size {
       if saved.json_at("quotes.{i}.firm") == "false" { continue }
       terms = json.decode<Terms>(saved.json_at("quotes.{i}"))
       firm.push(Firm { id: i + 1, terms, volatility: float_at(saved, "quotes.{i}.volatility") })
@@ -433,15 +433,15 @@ fn expect_plain_marks(offers: [Offer]) {
   })
 }
 
-test "marks agree with the three steps taken plainly, on any book" (offers: Offers) {
+test "marks agree with the three steps taken plainly, on any book" (book: PlacedQuotes) {
   set_time_limit(5m)
-  expect_plain_marks(offers)
+  expect_plain_marks(book)
 }
 
 test "marks agree with the three steps taken plainly, on a book where most places have rivals" {
   set_time_limit(2m)
   var rng = random.new(each(1, 2, 3))
-  expect_plain_marks(List.filled_by(200, _ => Offer {
+  expect_plain_marks(List.filled_by(200, _ => PlacedQuote {
     place: Place {
       kind: Kind.all[rng.below(2)],
       strike_step: 1 + rng.below(5),
@@ -549,7 +549,7 @@ test "a mark's stale quotes are just those that look stale, when most quotes hav
 
 // Each batch has both days at a price of its own. So the later quote is stale at every moment, and
 // wouldn't seem so beside another batch's earlier one.
-test "a warning is from the same moment as its mark, while quotes are being saved" {
+test "a mark's stale quotes are from the same moment as the rest of it, while quotes are being saved" {
   set_time_limit(5m)
   with_stale_quote(ann => {
     bo = new_analyst("bo")

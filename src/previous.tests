@@ -217,35 +217,35 @@ test "a retry gets its first reply until one of its own quotes is deleted" {
 // There are few options and days, so that quotes often share both.
 type DayOfMarch = Int where 1 <= it <= 4
 type Slot = Int where 1 <= it <= 8
-data Offer { variant: Variant, day: DayOfMarch, is_solvable: Bool }
-type Offers = List<Offer> where it.size <= 6
+data DatedQuote { variant: Variant, day: DayOfMarch, is_solvable: Bool }
+type DatedQuotes = List<DatedQuote> where it.size <= 6
 
 type Action =
-  | add(Offer)
-  | add_batch(Offers)
-  | script_batch(Offers)
-  | fix(Slot, Offer)
+  | add(DatedQuote)
+  | add_batch(DatedQuotes)
+  | script_batch(DatedQuotes)
+  | fix(Slot, DatedQuote)
   | delete(Slot)
 
 type Actions = List<Action> where it.size <= 8
 
-fn Offer.body(self) -> Text {
+fn DatedQuote.body(self) -> Text {
   @variant.quote_json("2027-03-0{@day}", F64(100 + @day), if @is_solvable { 12.0 } else { -1.0 })
 }
 
-// The ticket's rule as it's worded, over all of `offers`.
-fn plain_previous(offers: Map<Int, Offer>, later: Offer) -> Int? {
+// The rule as README.md words it, over all of `quotes`.
+fn plain_previous(quotes: Map<Int, DatedQuote>, later: DatedQuote) -> Int? {
   for day in reverse 1..later.day {
-    ids = offers.keys().filter(id => offers[id].variant == later.variant and offers[id].day == day)
+    ids = quotes.keys().filter(id => quotes[id].variant == later.variant and quotes[id].day == day)
     if not ids.is_empty() { return ids.max() }
   }
 
   none
 }
 
-fn expect_plain_previous(analyst: TestClient, offers: Map<Int, Offer>, quote: Str) {
+fn expect_plain_previous(analyst: TestClient, quotes: Map<Int, DatedQuote>, quote: Str) {
   reply = json.parse(quote)
-  id = plain_previous(offers, offers[reply.at("id").int()]) else {
+  id = plain_previous(quotes, quotes[reply.at("id").int()]) else {
     expect reply.at("previous").json() == "null"
     return
   }
@@ -260,35 +260,35 @@ fn expect_plain_replies(actions: [Action]) {
   with_server(() => {
     ann = new_analyst("ann")
     (script, _) = new_script(ann)
-    var model = Map<Int, Offer>()
+    var model = Map<Int, DatedQuote>()
     for action in actions {
       match action {
-        :add(offer) => {
-          saved = ann.post("/quotes", offer.body())
-          model[saved.int_at("id")] = offer
+        :add(sent) => {
+          saved = ann.post("/quotes", sent.body())
+          model[saved.int_at("id")] = sent
           expect_plain_previous(ann, model, saved.body)
         }
-        :add_batch(offers) | :script_batch(offers) => {
+        :add_batch(quotes) | :script_batch(quotes) => {
           is_script = action is :script_batch(_)
-          batch = batch_of(offers.map(offer => offer.body()))
+          batch = batch_of(quotes.map(sent => sent.body()))
           saved = (if is_script { script } else { ann }).post("/quotes/bulk", batch)
 
           // The reply alone says which quotes its own were chosen from.
           from = saved.text_at("previous_from")
           expect from == if is_script { "batch" } else { "book" }
-          var seen = if from == "batch" { Map<Int, Offer>() } else { copy model }
-          for i, offer in offers {
-            model[saved.int_at("quotes.{i}.id")] = offer
-            seen[saved.int_at("quotes.{i}.id")] = offer
+          var seen = if from == "batch" { Map<Int, DatedQuote>() } else { copy model }
+          for i, sent in quotes {
+            model[saved.int_at("quotes.{i}.id")] = sent
+            seen[saved.int_at("quotes.{i}.id")] = sent
           }
 
-          for i in 0..offers.size {
+          for i in 0..quotes.size {
             expect_plain_previous(ann, seen, saved.json_at("quotes.{i}"))
           }
         }
-        :fix(id, offer) => if model.has(id) {
-          model[id] = offer
-          expect_plain_previous(ann, model, ann.patch("/quotes/{id}", offer.body()).body)
+        :fix(id, sent) => if model.has(id) {
+          model[id] = sent
+          expect_plain_previous(ann, model, ann.patch("/quotes/{id}", sent.body()).body)
         }
         :delete(id) => if model.has(id) {
           expect ann.delete("/quotes/{id}").status() == 204
@@ -307,26 +307,28 @@ fn expect_plain_replies(actions: [Action]) {
   })
 }
 
-test "each reply agrees with a plain search, after any adds, fixes and deletes" (actions: Actions) {
+test "each previous quote agrees with a plain search, after any adds, fixes and deletes" (
+  actions: Actions,
+) {
   set_time_limit(5m)
   expect_plain_replies(actions)
 }
 
-test "each reply agrees with a plain search, when most quotes have rivals" {
+test "each previous quote agrees with a plain search, when most quotes have rivals" {
   set_time_limit(2m)
   var rng = random.new(each(1, 2))
   expect_plain_replies(List.filled_by(10, i => {
-    offers = List.filled_by(6, _ => Offer {
+    quotes = List.filled_by(6, _ => DatedQuote {
       variant: Variant.all[rng.below(2) * rng.below(5)],
       day: 1 + rng.below(4),
       is_solvable: rng.below(3) > 0,
     })
 
     match i % 5 {
-      1 => :script_batch(offers)
-      3 => :fix(1 + rng.below(8), offers[0])
+      1 => :script_batch(quotes)
+      3 => :fix(1 + rng.below(8), quotes[0])
       4 => :delete(1 + rng.below(8))
-      else => :add_batch(offers)
+      else => :add_batch(quotes)
     }
   }))
 }
@@ -350,7 +352,7 @@ test "an option is found whatever its name, strike and dates are" {
   })
 }
 
-test "quotes that an earlier release saved count, even with a name that's now refused" {
+test "a previous quote may be one that an earlier release saved, even with a name that's now refused" {
   with_old_marking_book(() => {
     ann = new_analyst("ann")
     later = quote_json(quoted_on: "2027-03-02")

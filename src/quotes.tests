@@ -1,9 +1,11 @@
+import json
 import tasks
 import server/scenarios { anonymous, becomes_true, kill, start }
 import server/test_db
 import ./bodies { batch_of, quote_json }
 import ./desk {
-  expect_marking_book, fill_marking_book, float_at, new_analyst, rounded_at, with_server, without,
+  add_each_outcome, expect_marking_book, fill_marking_book, float_at, new_analyst, rounded_at,
+  with_server, without,
 }
 
 with scenarios
@@ -96,17 +98,6 @@ test "an unconverged quote is stored without a volatility" {
   })
 }
 
-test "the database refuses a volatility on an unsolved quote" {
-  with_server(() => {
-    ann = new_analyst("ann")
-    _ = ann.post("/quotes", quote_json(price: 1.0))
-    with db.Pool = db.new_pool(), db.Db = test_db.of_scene() {
-      expect db.transaction(tx => tx.execute("update quote set volatility = 0.2")) fails _
-      db.transaction(tx => tx.execute("update quote set underlying = 'OTHER'"))
-    }
-  })
-}
-
 test "a fix is solved again, and no old volatility or reason survives it" {
   with_server(() => {
     (ann, bo) = (new_analyst("ann"), new_analyst("bo"))
@@ -119,6 +110,17 @@ test "a fix is solved again, and no old volatility or reason survives it" {
     broken = bo.patch("/quotes/1", `{"spot":10}`)
     expect broken.text_at("reason") == "above_upper_bound"
     expect broken.json_at("volatility") == "null" and ann.get("/quotes/1").body == broken.body
+  })
+}
+
+test "a fix to exactly a bound that was shown is solved" {
+  with_server(() => {
+    ann = new_analyst("ann")
+    add_each_outcome(ann)
+    for bound in ["lower_bound", "upper_bound"] {
+      fix = json.object().raw("price", ann.get("/quotes/2").json_at(bound)).finish()
+      expect ann.patch("/quotes/2", fix).text_at("status") == "solved"
+    }
   })
 }
 

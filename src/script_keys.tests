@@ -1,12 +1,7 @@
-import server/scenarios { TestClient, anonymous }
-import ./bodies { batch_of, quote_json }
-import ./desk { new_analyst, new_script, password_of, signed_in, with_server }
+import server/scenarios { anonymous }
+import ./desk { disable, new_analyst, new_script, password_of, signed_in, submit, with_server }
 
 with scenarios
-
-fn submit(client: TestClient) -> Int {
-  client.post("/quotes/bulk", batch_of([quote_json(price: 10.0)])).status()
-}
 
 test "a key submits quotes in bulk, and does nothing else" {
   with_server(() => {
@@ -37,7 +32,7 @@ test "a key outlasts a logout, but not a new password or its maker's leaving" {
     (anns_script, bos_script) = (new_script(ann).0, new_script(bo).0)
     expect ann.post("/logout", "").status() == 204 and submit(anns_script) == 201
 
-    _ = admin.post("/analysts/{admin.get("/analysts").text_at("items.1.id")}/disable", "")
+    expect disable(admin, "ann") == 204
     expect submit(anns_script) == 401
 
     change = json.object().put("password", password_of("bo")).put("new_password", "only bo knows")

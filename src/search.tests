@@ -320,7 +320,7 @@ test "a filter with several misspelled words is told of the first" {
   })
 }
 
-test "such a filter that an earlier release saved is listed and can be deleted, but doesn't run" {
+test "a filter that was saved with a misspelled word is listed and can be deleted, but doesn't run" {
   with_server(() => {
     ann = new_analyst("ann")
     _ = ann.post("/filters", `{"name":"Rejects"}`)

@@ -15,7 +15,7 @@ test "a market's price is solved, and reprices by the textbook's formula" (marke
     and market.textbook_price(max(volatility, 1e-15)).is_near(price, 1.1e-9 * price)
 }
 
-test "a market's minute price reprices by the textbook's formula too" {
+test "a market's minute price reprices by the textbook's formula" {
   market = Market {
     kind: :call,
     strike_percent: 128,

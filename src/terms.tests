@@ -63,7 +63,7 @@ test "every space is refused at either end just as a plain one is, and is allowe
   })
 }
 
-test "a quote or a filter that was saved with such a name can still be used" {
+test "a quote or a filter that was saved with a space at its underlying's end can still be used" {
   set_time_limit(2m)
   name = each("ZED\u{a0}", "\u{3000}ZED", "ZED\u{200b}", "\u{feff}ZED", "\u{a0}")
   with_server(() => {
