@@ -4,8 +4,9 @@ import server/scenarios {
 import ./bodies { batch_of, quote_json }
 import ./desk {
   account_id, credentials, disable, enable, new_analyst, new_script, password_of,
-  restart_with_admin, signed_in, submit, with_server, write_as_old_release,
+  restart_with_admin, signed_in, submit, with_server,
 }
+import ./releases { write_as_old_release }
 
 with scenarios
 

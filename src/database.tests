@@ -1,9 +1,7 @@
 import sql
 import server/scenarios
 import server/test_db
-import ./desk {
-  add_each_outcome, expect_marking_book, new_analyst, with_old_marking_book, with_server,
-}
+import ./desk { add_each_outcome, new_analyst, with_server }
 
 with scenarios
 
@@ -47,14 +45,5 @@ test "the database refuses a row that contradicts itself, whoever writes it" {
     expect refusal("update quote set tick = 1 where id = 1") == "firm_fits_the_numbers"
     expect refusal("update quote set firm = true where id = 2") == "firm_fits_the_numbers"
     expect refusal("update quote set underlying = 'OTHER'") is none
-  })
-}
-
-test "the quotes that an earlier release saved gain a tick and a vega, and can be firm" {
-  with_old_marking_book(() => {
-    ann = new_analyst("ann")
-    expect_marking_book(ann)
-    expect ann.get("/quotes/1").json_at("volatility") == "0.2000004377930246"
-    expect ann.patch("/quotes/5", `{"tick":0.0001}`).json_at("firm") == "true"
   })
 }

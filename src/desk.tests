@@ -1,6 +1,5 @@
 // Helpers for the tests that run the real server beside an empty database.
 import json
-import sql { Sql }
 import server/db { Schema }
 import server/scenarios { Reply, TestClient, anonymous, as_user, start }
 import server/test_db
@@ -12,47 +11,9 @@ pub fn with_server(scene: fn()) {
   test_db.run(main.main, database.Migrations.steps, settings: admin_settings("admin"), scene)
 }
 
-// Starts on the database of a release that had only the first few migrations, and saved `rows`.
-pub fn with_old_database(migration_count: Size, rows: Sql, scene: fn()) {
-  steps = database.Migrations.steps[..migration_count]
-  test_db.run(main.main, steps, settings: admin_settings("admin"), inserts: [rows], scene)
-}
-
-// The same with no rows, where the scene writes its own and then starts the server.
-pub fn before_upgrade(migration_count: Size, scene: fn()) {
-  steps = database.Migrations.steps[..migration_count]
-  test_db.run(main.main, steps, autostart: false, settings: admin_settings("admin"), scene)
-}
-
-// Starts on the quotes of `fill_marking_book`, as the last release without vegas saved them.
-pub fn with_old_marking_book(scene: fn()) {
-  rows: Sql = """
-    insert into quote (
-      underlying, quoted_on, spot, rate, dividend_yield, kind, strike, expiry, price,
-      status, volatility, reason, lower_bound, upper_bound, iterations)
-    select 'ACME', '2027-03-01', 100, 0.05, 0, * from (values
-      ('call', 100, date '2028-02-29', 10.4506, 'solved', 0.2000004377930246, null, 4.877057549928415, 100, 5),
-      ('put', 80, '2028-02-29', 2.5604, 'solved', 0.2999982551480576, null, 0, 76.09835396005712, 7),
-      ('call', 100, '2027-05-13', 7.6001, 'solved', 0.4000004820004479, null, 0.9950166250830175, 100, 4),
-      ('call', 80, '2028-02-29', 25.4125, 'solved', 0.24999936885511065, null, 23.901646039942694, 100, 7),
-      ('call', 200, '2028-02-29', 0.01, 'solved', 0.212241187663148, null, 0, 100, 6),
-      ('call', 100, '2028-02-29', 1.045, 'rejected', null, 'below_discounted_intrinsic_value', 4.877057549928415, 100, 0),
-      ('call', 200, '2028-02-29', 0, 'solved', 0, null, 0, 100, 0)) saved
-    """
-
-  with_old_database(10, rows, scene)
-}
-
-// Leaves rows as an earlier release did, and this one wouldn't.
-pub fn write_as_old_release(statement: sql.Statement) {
-  with db.Pool = db.new_pool(), db.Db = test_db.of_scene() {
-    db.transaction(tx => tx.execute(statement))
-  }
-}
-
 pub fn restart_with_admin(name: Str) { start(admin_settings(name)) }
 
-fn admin_settings(name: Str) -> List<Text> {
+pub fn admin_settings(name: Str) -> List<Text> {
   ["ADMIN_NAME={name}", "ADMIN_PASSWORD={password_of(name)}"]
 }
 

@@ -8,8 +8,9 @@ import ./bodies {
 }
 import ./desk {
   fill_marking_book, float_at, listed_ids, new_analyst, new_script, request_marks, rounded_at,
-  with_old_marking_book, with_server,
+  with_server,
 }
+import ./releases { with_old_marking_book }
 import ./samples { Market, option }
 
 with scenarios

@@ -4,10 +4,8 @@ import tasks
 import server/scenarios { Reply, TestClient }
 import server/test_db
 import ./bodies { Variant, batch_of, quote_json }
-import ./desk {
-  new_analyst, new_script, rounded_at, signed_in, with_old_marking_book, with_server,
-  write_as_old_release,
-}
+import ./desk { new_analyst, new_script, rounded_at, signed_in, with_server }
+import ./releases { with_old_marking_book, write_as_old_release }
 
 with scenarios
 

@@ -1,9 +1,8 @@
 import json
 import server/scenarios { Reply, TestClient, served_routes }
 import ./bodies { quote_json, quote_of }
-import ./desk {
-  add_each_outcome, fill_book, listed_ids, new_analyst, with_server, without, write_as_old_release,
-}
+import ./desk { add_each_outcome, fill_book, listed_ids, new_analyst, with_server, without }
+import ./releases { write_as_old_release }
 import ./samples { option }
 import ./terms { Terms }
 

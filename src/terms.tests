@@ -1,7 +1,8 @@
 import json
 import server/scenarios { Reply, TestClient }
 import ./bodies { batch_of, quote_json }
-import ./desk { float_at, listed_ids, new_analyst, with_server, write_as_old_release }
+import ./desk { float_at, listed_ids, new_analyst, with_server }
+import ./releases { write_as_old_release }
 import ./samples { spaces }
 
 with scenarios

@@ -4,37 +4,29 @@ import server/scenarios { TestClient, anonymous, checkpoint, start, wait, wait_f
 import server/test_db
 import ./bodies { position_json, quote_of }
 import ./book { Quote }
-import ./desk {
-  before_upgrade, new_analyst, request_marks, with_old_database, write_as_old_release,
-}
+import ./desk { expect_marking_book, new_analyst, request_marks }
 import ./pricing { Curve }
+import ./releases {
+  Release, before_upgrade_from, upgrade_from, with_old_marking_book, write_as_old_release,
+}
 import ./samples { Market }
 import ./terms { Terms }
 
 with scenarios
 
-// Four calls as the first release saved them. The first two volatilities miss their prices.
-const first_release_rows: Sql = """
-  insert into quote (
-    kind, quoted_on, dividend_yield, underlying, spot, strike, expiry, rate, price,
-    status, volatility, reason, lower_bound, upper_bound, iterations)
-  select 'call', '2027-03-01', 0, * from (values
-    ('OLD', 100000.01, 100000, date '2028-02-29', 0, 0.01,
-      'solved', 2.0396133158553135e-8, null, 0.00999999981712561, 100000.01, 5),
-    ('TINY', 100, 100, '2028-01-28', 0, 2.1316282072803006e-14,
-      'solved', 3.4483010898131853e-16, null, 0, 100, 2),
-    ('ACME', 100, 100, '2028-02-29', 0.05, 10.4506,
-      'solved', 0.2000004377930295, null, 4.877057549928415, 100, 5),
-    ('ACME', 100, 100, '2028-02-29', 0.05, 1.045,
-      'rejected', null, 'below_discounted_intrinsic_value', 4.877057549928415, 100, 0)) saved
-  """
+test "the quotes that a release without vegas saved gain a tick and a vega, and can be firm" {
+  with_old_marking_book(() => {
+    ann = new_analyst("ann")
+    expect_marking_book(ann)
+    expect ann.get("/quotes/1").json_at("volatility") == "0.2000004377930246"
+    expect ann.patch("/quotes/5", `{"tick":0.0001}`).json_at("firm") == "true"
+  })
+}
 
-// The same, once a release with vegas has run on them.
-const rows_with_vegas: Sql = """
-  insert into quote (
-    kind, quoted_on, dividend_yield, underlying, spot, strike, expiry, rate, price,
-    status, volatility, reason, lower_bound, upper_bound, iterations, vega, firm)
-  select 'call', '2027-03-01', 0, * from (values
+// Four calls as the first release saved them, with the vegas that a later one added. The first two
+// volatilities miss their prices.
+const first_release_quotes: Sql = """
+  select 'call' as kind, date '2027-03-01' as quoted_on, 0 as dividend_yield, * from (values
     ('OLD', 100000.01, 100000, date '2028-02-29', 0, 0.01,
       'solved', 2.0396133158553135e-8, null, 0.00999999981712561, 100000.01, 5, 0.002404657394676127, false),
     ('TINY', 100, 100, '2028-01-28', 0, 2.1316282072803006e-14,
@@ -42,12 +34,10 @@ const rows_with_vegas: Sql = """
     ('ACME', 100, 100, '2028-02-29', 0.05, 10.4506,
       'solved', 0.2000004377930295, null, 4.877057549928415, 100, 5, 0.37524039003963505, true),
     ('ACME', 100, 100, '2028-02-29', 0.05, 1.045,
-      'rejected', null, 'below_discounted_intrinsic_value', 4.877057549928415, 100, 0, null, false)) saved
+      'rejected', null, 'below_discounted_intrinsic_value', 4.877057549928415, 100, 0, null, false))
+    quotes (underlying, spot, strike, expiry, rate, price,
+      status, volatility, reason, lower_bound, upper_bound, iterations, vega, firm)
   """
-
-// How many migrations the first release had, and the last one that didn't check old volatilities.
-const first_release = 8
-const last_unchecked_release = 17
 
 fn solution_of(analyst: TestClient, id: Int) -> Text {
   quote = analyst.get("/quotes/{id}")
@@ -65,9 +55,7 @@ fn expect_mended_book(ann: TestClient) {
 }
 
 test "an upgrade replaces the first release's wrong volatilities, and keeps its right ones" {
-  (release, rows) =
-    each((first_release, first_release_rows), (last_unchecked_release, rows_with_vegas))
-  with_old_database(release, rows, () => {
+  upgrade_from(each(Release.all), first_release_quotes, () => {
     ann = new_analyst("ann")
     expect_mended_book(ann)
     start([])
@@ -129,7 +117,7 @@ test "whatever an old release saved, a right volatility stays, and a wrong one i
   old_quotes: OldQuotes,
 ) {
   set_time_limit(2m)
-  before_upgrade(last_unchecked_release, () => {
+  before_upgrade_from(:last_unchecked, () => {
     for i, saved in old_quotes { saved.insert(1000 + 7 * i) }
     rows_before = test_db.rows("select xmin, * from quote order by id")
     start([])
@@ -171,7 +159,7 @@ const two_pages: Sql = """
 
 test "an upgrade that's interrupted is finished by the next start, and skipped by later ones" {
   set_time_limit(5m)
-  before_upgrade(last_unchecked_release, () => {
+  before_upgrade_from(:last_unchecked, () => {
     write_as_old_release("{two_pages}")
     first = checkpoint()
     simulate(() => {
