@@ -3,9 +3,9 @@
 that it stores to 100 digits. The claims can't do that, since they share the service's formula.
 Each vega is checked in the same way, and again after the migration has worked it out for an old book.
 Last, that book's volatilities are spoiled, and each has to reprice after an upgrade."""
-import csv, datetime, decimal, json, math, random
+import csv, datetime, decimal, math, random
 from decimal import Decimal
-from desk import call, run_sql, running_service
+from desk import Service, run_sql
 
 decimal.setcontext(decimal.Context(prec=100, Emin=decimal.MIN_EMIN, Emax=decimal.MAX_EMAX))
 TOLERANCE = Decimal("1e-9")
@@ -162,10 +162,10 @@ def spoil_volatilities():
         where status = 'unconverged'""")
 
 
-def whole_book(token):
+def whole_book(admin):
     quotes, after = [], ""
     while after is not None:
-        page = json.loads(call(f"/quotes?after={after}", token))
+        page = admin.json(f"/quotes?after={after}")
         quotes, after = quotes + page["items"], page.get("next")
     return quotes
 
@@ -175,12 +175,13 @@ def misses(quote):
     return abs(exact_price(quote, quote["volatility"]) - price) > TOLERANCE * price
 
 
-with running_service() as token:
+with Service() as service:
+    admin = service.sign_in()
     wrong, book = {}, {}
     for draw in [everyday, barely_moving, cents_in_the_money, left_by_a_subtraction, minute, vast,
                  barely_discounted, on_the_upper_bound]:
         batch = {"quotes": [draw() for _ in range(1000)]}
-        quotes = json.loads(call("/quotes/bulk", token, batch))["quotes"]
+        quotes = admin.json("/quotes/bulk", batch)["quotes"]
         solved = [quote for quote in quotes if quote["status"] == "solved"]
         missed = list(filter(misses, solved))
         print(f"{draw.__name__}: {len(solved)} solved, of which {len(missed)} miss their price")
@@ -201,8 +202,9 @@ with running_service() as token:
     solved_count = len(book)
 
 forget_firmness()
-with running_service() as token:
-    for row in csv.DictReader(call("/quotes.csv", token).splitlines()):
+with Service() as service:
+    admin = service.sign_in()
+    for row in csv.DictReader(admin.text("/quotes.csv").splitlines()):
         if row["status"] == "solved":
             check_firmness(book.pop(int(row["id"])), float(row["vega"]), row["firm"] == "true")
         else:
@@ -211,8 +213,9 @@ with running_service() as token:
 
 spoil_volatilities()
 forget_firmness()
-with running_service() as token:
-    solved = [quote for quote in whole_book(token) if quote["status"] == "solved"]
+with Service() as service:
+    admin = service.sign_in()
+    solved = [quote for quote in whole_book(admin) if quote["status"] == "solved"]
     missed = list(filter(misses, solved))
     print(f"after an upgrade: {len(solved)} solved, of which {len(missed)} miss their price")
     assert not missed and len(solved) >= solved_count, missed[:1]

@@ -3,7 +3,7 @@
 exported quote against a pricer that shares no code with it."""
 import csv, datetime, io, json, math, random
 from concurrent.futures import ThreadPoolExecutor
-from desk import PASSWORD, call, running_service
+from desk import PASSWORD, Client, Service
 
 BATCHES, BATCH_SIZE = 20, 1000
 TODAY = datetime.date(2027, 3, 1)
@@ -48,23 +48,23 @@ def random_quote(rng):
     return quote, reason
 
 
-def submit(key, number):
+def submit(script, number):
     rng = random.Random(number)
     made = [random_quote(rng) for _ in range(BATCH_SIZE)]
     body = {"quotes": [quote for quote, _ in made]}
-    reply = call("/quotes/bulk", key, body, f"batch {number}")
-    assert call("/quotes/bulk", key, body, f"batch {number}") == reply, "a retry got another reply"
+    reply = script.text("/quotes/bulk", body, f"batch {number}")
+    assert script.text("/quotes/bulk", body, f"batch {number}") == reply, "a retry got another reply"
     return {saved["id"]: sent for saved, sent in zip(json.loads(reply)["quotes"], made)}
 
 
-def check_book(token, key):
+def check_book(admin, script):
     sent = {}
     with ThreadPoolExecutor(4) as pool:
-        for batch in pool.map(lambda number: submit(key, number), range(BATCHES)):
+        for batch in pool.map(lambda number: submit(script, number), range(BATCHES)):
             sent.update(batch)
 
-    assert len(json.loads(call("/quotes", token))["items"]) == 1000
-    rows = list(csv.DictReader(io.StringIO(call("/quotes.csv", token))))
+    assert len(admin.json("/quotes")["items"]) == 1000
+    rows = list(csv.DictReader(io.StringIO(admin.text("/quotes.csv"))))
     assert len(rows) == len(sent) == BATCHES * BATCH_SIZE
     for row in rows:
         quote, reason = sent.pop(int(row["id"]))
@@ -77,7 +77,7 @@ def check_book(token, key):
             assert row["status"] == "solved" and abs(error) <= 1.1e-9 * quote["price"], (error, row)
 
 
-def check_slowest_batch(key):
+def check_slowest_batch(script):
     """Every quote here takes all 100 iterations, and together they have to fit a request's CPU limit."""
     quote = {
         "underlying": "ACME",
@@ -89,12 +89,13 @@ def check_slowest_batch(key):
         "rate": 0,
         "price": 1e-20,
     }
-    saved = json.loads(call("/quotes/bulk", key, {"quotes": [quote] * BATCH_SIZE}))["quotes"]
+    saved = script.json("/quotes/bulk", {"quotes": [quote] * BATCH_SIZE})["quotes"]
     outcomes = [(row["status"], row["volatility"], row["iterations"]) for row in saved]
     assert outcomes == [("unconverged", None, 100)] * BATCH_SIZE
 
 
-with running_service() as token:
-    key = json.loads(call("/keys", token, {"label": "pricer", "password": PASSWORD}))["key"]
-    check_book(token, key)
-    check_slowest_batch(key)
+with Service() as service:
+    admin = service.sign_in()
+    script = Client(service.url, admin.json("/keys", {"label": "pricer", "password": PASSWORD})["key"])
+    check_book(admin, script)
+    check_slowest_batch(script)

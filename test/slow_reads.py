@@ -2,9 +2,9 @@
 """Has one analyst ask for many slow reads at once, by each route that searches the book, and checks
 that the rest of the team is still served. A lock on the book makes the reads slow. This is a script
 so that the requests land on all of the service's cores."""
-import contextlib, json, subprocess, time
+import contextlib, subprocess, time
 from concurrent.futures import ThreadPoolExecutor
-from desk import PASSWORD, PSQL, call, run_sql, running_service
+from desk import PASSWORD, PSQL, Service, becomes_true, run_sql
 
 AT_ONCE = 40
 POSITION = dict(underlying="ZED", kind="call", strike=100, expiry="2028-02-29", spot=100, rate=0, quantity=1)
@@ -24,27 +24,18 @@ def reads_begun():
     return int(run_sql(query))
 
 
-def becomes_true(condition):
-    deadline = time.monotonic() + 10
-    while not condition():
-        if time.monotonic() > deadline:
-            return False
-        time.sleep(0.05)
-    return True
-
-
-def new_analyst(admin, name):
-    """Returns their token, and the id of a filter of theirs."""
-    call("/analysts", admin, {"name": name, "password": PASSWORD})
-    token = json.loads(call("/login", body={"name": name, "password": PASSWORD}))["token"]
-    return token, json.loads(call("/filters", token, {"name": "All"}))["id"]
+def new_analyst(service, name):
+    """Returns their client, and the id of a filter of theirs."""
+    service.sign_in().text("/analysts", {"name": name, "password": PASSWORD})
+    client = service.sign_in(name)
+    return client, client.json("/filters", {"name": "All"})["id"]
 
 
 def read(route, analyst):
-    token, filter_id = analyst
+    client, filter_id = analyst
     if route == "/marks":
-        return call(route, token, {"on": "2027-03-01", "positions": [POSITION]})
-    return call(route.replace(":id", str(filter_id)), token)
+        return client.text(route, {"on": "2027-03-01", "positions": [POSITION]})
+    return client.text(route.replace(":id", str(filter_id)))
 
 
 def serves_others(route, ann, bo):
@@ -52,12 +43,12 @@ def serves_others(route, ann, bo):
     with ThreadPoolExecutor(AT_ONCE + 2) as pool:
         with locked_book():
             reads = [pool.submit(read, route, ann) for _ in range(AT_ONCE)]
-            assert becomes_true(reads_begun)
+            assert becomes_true(reads_begun, 10)
             time.sleep(1)
             anns = reads_begun()
             reads.append(pool.submit(read, route, bo))
-            write = pool.submit(call, "/filters", bo[0], {"name": route})
-            is_served = becomes_true(lambda: write.done() and reads_begun() > anns)
+            write = pool.submit(bo[0].text, "/filters", {"name": route})
+            is_served = becomes_true(lambda: write.done() and reads_begun() > anns, 10)
 
         # Nobody is refused for having asked for too much.
         write.result()
@@ -71,13 +62,13 @@ def reads_begun_by(routes, analyst):
     with ThreadPoolExecutor(AT_ONCE) as pool, locked_book():
         for route in routes * 4:
             pool.submit(read, route, analyst)
-        assert becomes_true(lambda: reads_begun() >= 4)
+        assert becomes_true(lambda: reads_begun() >= 4, 10)
         time.sleep(1)
         return reads_begun()
 
 
-with running_service() as admin:
-    ann, bo = new_analyst(admin, "ann"), new_analyst(admin, "bo")
+with Service() as service:
+    ann, bo = new_analyst(service, "ann"), new_analyst(service, "bo")
     routes = ["/quotes", "/quotes.csv", "/filters/:id/quotes", "/filters/:id/quotes.csv", "/marks"]
     assert all([serves_others(route, ann, bo) for route in routes])
     assert reads_begun_by(["/quotes", "/marks"], ann) == 4, "marks count among an analyst's searches"
