@@ -7,8 +7,8 @@ import ./desk { admin_settings }
 import ./main
 
 // A release had the first `migration_count` of today's migrations. upgrade.tests starts from each
-// of these. No test starts from the release with 16, which lacks only an index that
-// `last_unchecked` has.
+// of these, and the scripts from the last two, by test/releases.py. No test starts from the release
+// with 16, which lacks only an index that `last_unchecked` has.
 pub table Release    | migration_count: Size | has_vegas: Bool {
   first              | 8                     | false
   last_without_vegas | 10                    | false

@@ -1,11 +1,10 @@
 #!/usr/bin/env python3
-"""Sends the built service quotes of each kind that's hard for floats, and reprices every volatility
-that it stores to 100 digits. The claims can't do that, since they share the service's formula.
-Each vega is checked in the same way, and again after the migration has worked it out for an old book.
-Last, that book's volatilities are spoiled, and each has to reprice after an upgrade."""
+"""Checks the built service against a pricer that works to 100 digits, on quotes of each kind that's hard for
+floats. The claims can't do that, since they share the service's formula. The three checks are at the end."""
 import csv, datetime, decimal, math, random
 from decimal import Decimal
 from desk import Service, run_sql
+from releases import go_back_to
 
 decimal.setcontext(decimal.Context(prec=100, Emin=decimal.MIN_EMIN, Emax=decimal.MAX_EMAX))
 TOLERANCE = Decimal("1e-9")
@@ -146,13 +145,6 @@ def check_firmness(quote, vega, firm):
     assert firm == (vega >= 0.01), quote
 
 
-def forget_firmness():
-    """Leaves the database as it was before quotes had a vega."""
-    run_sql("""alter table quote drop column tick, drop column vega, drop column firm;
-        drop table volatility_check;
-        delete from st_step where name ~ 'vega|firmness|volatility_check'""")
-
-
 def spoil_volatilities():
     """Puts each off by up to a half, or by as little as its last digits, and makes one up where there's none."""
     run_sql("""select setseed(0);
@@ -175,9 +167,9 @@ def misses(quote):
     return abs(exact_price(quote, quote["volatility"]) - price) > TOLERANCE * price
 
 
-with Service() as service:
-    admin = service.sign_in()
-    wrong, book = {}, {}
+def check_new_quotes(admin):
+    """Each stored volatility reprices its quote, and has the right vega. Returns the solved quotes."""
+    wrong, all_solved = {}, []
     for draw in [everyday, barely_moving, cents_in_the_money, left_by_a_subtraction, minute, vast,
                  barely_discounted, on_the_upper_bound]:
         batch = {"quotes": [draw() for _ in range(1000)]}
@@ -189,7 +181,7 @@ with Service() as service:
             wrong[draw.__name__] = missed[0]
         for quote in solved:
             check_firmness(quote, quote["vega"], quote["firm"])
-            book[quote["id"]] = quote
+        all_solved += solved
 
         # Giving up isn't a way to pass.
         assert len(solved) >= 100, draw.__name__
@@ -199,23 +191,36 @@ with Service() as service:
                 assert quote["price"] < max(least, 1e-300 * quote["spot"]), quote
 
     assert not wrong, wrong
-    solved_count = len(book)
+    return all_solved
 
-forget_firmness()
-with Service() as service:
-    admin = service.sign_in()
+
+def check_migrated_vegas(admin, solved_before):
+    """The migration, which works in SQL, has given each solved quote the right vega, and the others none."""
+    unseen = {quote["id"]: quote for quote in solved_before}
     for row in csv.DictReader(admin.text("/quotes.csv").splitlines()):
         if row["status"] == "solved":
-            check_firmness(book.pop(int(row["id"])), float(row["vega"]), row["firm"] == "true")
+            check_firmness(unseen.pop(int(row["id"])), float(row["vega"]), row["firm"] == "true")
         else:
             assert (row["vega"], row["firm"]) == ("", "false"), row
-    assert not book
+    assert not unseen
 
-spoil_volatilities()
-forget_firmness()
-with Service() as service:
-    admin = service.sign_in()
+
+def check_mended_volatilities(admin, solved_before):
+    """After an upgrade each volatility reprices its quote, and no fewer quotes have one."""
     solved = [quote for quote in whole_book(admin) if quote["status"] == "solved"]
     missed = list(filter(misses, solved))
     print(f"after an upgrade: {len(solved)} solved, of which {len(missed)} miss their price")
-    assert not missed and len(solved) >= solved_count, missed[:1]
+    assert not missed and len(solved) >= len(solved_before), missed[:1]
+
+
+with Service() as service:
+    solved_quotes = check_new_quotes(service.sign_in())
+
+go_back_to("last_without_vegas")
+with Service() as service:
+    check_migrated_vegas(service.sign_in(), solved_quotes)
+
+spoil_volatilities()
+go_back_to("last_without_vegas")
+with Service() as service:
+    check_mended_volatilities(service.sign_in(), solved_quotes)

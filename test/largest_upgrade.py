@@ -3,6 +3,7 @@
 partway and one is told to stop, and then three copies start at once. None may answer before it's done."""
 import signal
 from desk import Service, becomes_true, make_up_quotes, run_sql, timed
+from releases import go_back_to
 
 WRONG, RIGHT = 0.21, 0.2000004377930295
 PATIENCE = 300  # seconds
@@ -13,7 +14,7 @@ def fill_old_book():
         service.wait_until_ready()
     volatility = f"case when number % 50 = 0 then {WRONG} else {RIGHT} end"
     make_up_quotes("generate_series(1, 1000000) number", volatility=volatility)
-    run_sql("drop table volatility_check; delete from st_step where name = 'create_volatility_check'")
+    go_back_to("last_unchecked")
 
 
 def count_with(volatility):
