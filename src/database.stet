@@ -157,7 +157,7 @@ pub Migrations is db.Schema {
           validate constraint firm_fits_the_numbers
         """,
     ),
-    // The expression says whether a quote is out of the money, as marks.stet words it.
+    // The expression says whether a quote is out of the money, as neighbors.stet words it.
     db.step(
       "index_firm_quote",
       """

@@ -1,14 +1,12 @@
 // Marking positions from the firm quotes of one day.
 import json { Json }
-import sql { Row }
-import server/db
 import server/http { Request, SignedIn }
 import server/verbs { Verbs }
-import ./access
+import ./neighbors { Neighbors }
 import ./pricing { Curve }
 import ./search { refuse_other_parameters }
 import ./solver
-import ./surface { Point }
+import ./surface
 import ./terms { Day, Finite, Kind, Positive, Symbol, Terms }
 import ./turns
 
@@ -44,6 +42,10 @@ fn Position.terms_on(self, on: Day) -> Terms {
   }
 }
 
+fn Position.place(self) -> neighbors.Place {
+  neighbors.Place { underlying: @underlying, expiry: @expiry, strike: @strike }
+}
+
 type Positions = List<Position> where it.size <= 1000, "must have at most 1000 positions"
 data Portfolio is Json { on: Day, positions: Positions }
 
@@ -67,7 +69,8 @@ Marks is Json { writes_null = true }
 
 fn mark_all(caller: SignedIn<Text>, request: Request, portfolio: Portfolio) -> Marks {
   refuse_other_parameters(request, [])
-  around = turns.take_turn(caller.id, :search, () => quotes_around(caller, portfolio))
+  places = portfolio.positions.map(position => position.place())
+  around = turns.take_turn(caller.id, :search, () => neighbors.around(caller, portfolio.on, places))
   marks = List.filled_by(
     portfolio.positions.size,
     i => mark(portfolio.positions[i], portfolio.on, around[i]),
@@ -75,70 +78,11 @@ fn mark_all(caller: SignedIn<Text>, request: Request, portfolio: Portfolio) -> M
   Marks { marks, total: total_of(marks) }
 }
 
-data Neighbor is Row { place: Int, point: Point }
-
-// For each position, the firm quotes of its underlying and day that are nearest to it: an expiry on
-// each side, and at each of those a strike on each side. Each is one look in `firm_quote_by_place`,
-// however large the book is, and they're all in one statement, which sees the book at one moment.
-// It also looks once in `quote_by_option` for each one's previous quote. As in
-// `previous.latest_before`, a look asks for the next entry in its index, and not for equal columns.
-fn quotes_around(caller: SignedIn<Text>, portfolio: Portfolio) -> List<List<Point>> {
-  (on, positions) = (portfolio.on, portfolio.positions)
-  firm = access.book(caller).where("firm")
-  neighbors = db.all<Neighbor>("""
-    select held.place, best.id, term.expiry - {on}::date as days, smile.strike, best.volatility,
-      exists (select from (select quote.* from {access.book(caller)}
-          where (quote.underlying, quote.kind, quote.strike, quote.expiry, quote.quoted_on)
-            < (held.underlying, best.kind, smile.strike, term.expiry, {on}::date)
-          order by quote.underlying desc, quote.kind desc, quote.strike desc, quote.expiry desc,
-            quote.quoted_on desc, quote.id desc limit 1) earlier
-        where (earlier.underlying, earlier.kind, earlier.strike, earlier.expiry)
-            = (held.underlying, best.kind, smile.strike, term.expiry)
-          and earlier.price = best.price and earlier.spot <> best.spot) as is_stale
-    from unnest(
-        {positions.map(position => position.underlying)}::text[],
-        {positions.map(position => position.expiry)}::date[],
-        {positions.map(position => position.strike)}::float8[])
-      with ordinality held (underlying, expiry, strike, place),
-    lateral (
-      (select quote.underlying, quote.quoted_on, quote.expiry from {firm}
-        where (quote.underlying, quote.quoted_on, quote.expiry) <= (held.underlying, {on}::date, held.expiry)
-        order by 1 desc, 2 desc, 3 desc limit 1)
-      union
-      (select quote.underlying, quote.quoted_on, quote.expiry from {firm}
-        where (quote.underlying, quote.quoted_on, quote.expiry) >= (held.underlying, {on}::date, held.expiry)
-        order by 1, 2, 3 limit 1)) term,
-    lateral (
-      (select quote.underlying, quote.quoted_on, quote.expiry, quote.strike from {firm}
-        where (quote.underlying, quote.quoted_on, quote.expiry, quote.strike)
-          <= (term.underlying, term.quoted_on, term.expiry, held.strike)
-        order by 1 desc, 2 desc, 3 desc, 4 desc limit 1)
-      union
-      (select quote.underlying, quote.quoted_on, quote.expiry, quote.strike from {firm}
-        where (quote.underlying, quote.quoted_on, quote.expiry, quote.strike)
-          >= (term.underlying, term.quoted_on, term.expiry, held.strike)
-        order by 1, 2, 3, 4 limit 1)) smile,
-    -- Of those at one place, a quote that's out of the money counts first, and then the latest.
-    lateral (select quote.id, quote.kind, quote.spot, quote.price, quote.volatility from {firm}
-      where (quote.underlying, quote.quoted_on, quote.expiry, quote.strike)
-        <= (smile.underlying, smile.quoted_on, smile.expiry, smile.strike)
-      order by quote.underlying desc, quote.quoted_on desc, quote.expiry desc, quote.strike desc,
-        (quote.kind = 'put') = (quote.strike < quote.spot) desc, quote.id desc limit 1) best
-    where (term.underlying, term.quoted_on) = (held.underlying, {on}::date)
-      and (smile.underlying, smile.quoted_on, smile.expiry) = (term.underlying, term.quoted_on, term.expiry)
-      and best.volatility is not null
-    """)
-
-  var around = List.filled(positions.size, List<Point>())
-  for neighbor in neighbors { around[neighbor.place - 1].push(neighbor.point) }
-  around
-}
-
-fn mark(position: Position, on: Day, around: [Point]) -> Mark {
+fn mark(position: Position, on: Day, around: Neighbors) -> Mark {
   spec terms = position.terms_on(on)
   claim (result.reason == :expired) == solver.has_expired(terms)
   claim (result.reason == :out_of_range) == solver.is_out_of_range(terms)
-  claim (result.reason is none) == (solver.has_bounds(terms) and not around.is_empty())
+  claim (result.reason is none) == (solver.has_bounds(terms) and not around.points.is_empty())
   claim (result.reason is none) == (result.volatility is not none)
   claim if result.volatility is some(volatility) {
     result.price is some(price)
@@ -154,32 +98,29 @@ fn mark(position: Position, on: Day, around: [Point]) -> Mark {
 
   // Whatever the steps are, a mark is backed by the quotes that it names.
   claim every id in result.quotes {
-    any point in around { point.id == id }
+    any point in around.points { point.id == id }
   }
 
   claim if result.volatility is some(volatility) {
-    (any point in around {
+    (any point in around.points {
       result.quotes.has(point.id) and point.volatility <= volatility
     })
-      and (any point in around {
+      and (any point in around.points {
         result.quotes.has(point.id) and point.volatility >= volatility
       })
   }
 
   // It warns of each stale quote that it names, and of no other.
-  claim every id in result.stale {
-    result.quotes.has(id) and any point in around { point.id == id and point.is_stale }
-  }
-
-  claim every point in around {
-    if point.is_stale and result.quotes.has(point.id) { result.stale.has(point.id) }
+  claim every id in result.stale { result.quotes.has(id) and around.stale_ids.has(id) }
+  claim every id in around.stale_ids {
+    if result.quotes.has(id) { result.stale.has(id) }
   }
 
   days = position.expiry.day_number() - on.day_number()
   if days <= 0 { return Mark { reason: :expired } }
   curve = Curve.of(position.terms_on(on))
   if not curve.is_in_range() { return Mark { reason: :out_of_range } }
-  found = surface.estimate(around, days, position.strike)
+  found = surface.estimate(around.points, days, position.strike)
     else return Mark { reason: :no_firm_quotes }
 
   // Rounding can leave an option that's all but worthless a last digit or so under 0.
@@ -190,7 +131,7 @@ fn mark(position: Position, on: Day, around: [Point]) -> Mark {
     price,
     value: price * position.quantity,
     quotes,
-    stale: quotes.filter(id => around.any(point => point.id == id and point.is_stale)),
+    stale: quotes.filter(id => around.stale_ids.has(id)),
     extrapolated: found.is_extrapolated,
   }
 }

@@ -12,6 +12,7 @@ import ./desk {
 }
 import ./releases { with_old_marking_book }
 import ./samples { Market, option }
+import ./surface { Point }
 
 with scenarios
 
@@ -97,11 +98,11 @@ test "a quote is used only while it's firm" {
 
 // Around these strikes, the formula's terms run out of digits on their way to 0.
 test "an option that's all but worthless never has a negative price" {
-  point = Point { id: 1, days: 1, strike: 100.0, volatility: 0.2, is_stale: false }
+  around = Neighbors { points: [Point { id: 1, days: 1, strike: 100.0, volatility: 0.2 }] }
   for cents in 14_800..15_100 {
     position =
       json.decode<Position>(position_json(strike: F64(cents) / 100.0, expiry: "2027-03-02"))
-    expect mark(position, Date { year: 2027, month: 3, day: 1 }, [point]).price is some(least)
+    expect mark(position, Date { year: 2027, month: 3, day: 1 }, around).price is some(least)
       and least >= 0.0
   }
 }

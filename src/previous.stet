@@ -2,6 +2,7 @@
 // stands out. It's looked up for each reply, and never saved.
 import format { Flat }
 import json { Json }
+import sql { Sql }
 import server/db { Tx }
 import server/http { SignedIn }
 import ./access
@@ -111,11 +112,10 @@ fn last_before(sorted: [Quote], later: Terms) -> Previous? {
   if is_same_option { Previous.of(nearest) } else { none }
 }
 
-// The book's last quote of each of these options before its day. Each is one look in
-// `quote_by_option`, however large the book is. Asked for equal columns instead, Postgres may pick
-// another index while the book is small, and keep that plan as it grows.
+// The book's last quote of each of these options before its day.
 pub fn latest_before(edit tx: Tx, caller: SignedIn<Text>, wanted: [Terms]) -> List<Quote> {
   tx.all<Quote>("""
+    with book as not materialized (select * from {access.book(caller)})
     select earlier.*
     from unnest(
         {wanted.map(terms => terms.underlying)}::text[],
@@ -124,12 +124,22 @@ pub fn latest_before(edit tx: Tx, caller: SignedIn<Text>, wanted: [Terms]) -> Li
         {wanted.map(terms => terms.expiry)}::date[],
         {wanted.map(terms => terms.quoted_on)}::date[])
       later (underlying, kind, strike, expiry, quoted_on),
-    lateral (select quote.* from {access.book(caller)}
-      where (quote.underlying, quote.kind, quote.strike, quote.expiry, quote.quoted_on)
-        < (later.underlying, later.kind, later.strike, later.expiry, later.quoted_on)
-      order by quote.underlying desc, quote.kind desc, quote.strike desc, quote.expiry desc,
-        quote.quoted_on desc, quote.id desc limit 1) earlier
-    where (earlier.underlying, earlier.kind, earlier.strike, earlier.expiry)
-      = (later.underlying, later.kind, later.strike, later.expiry)
+    lateral ({quote_before_later}) earlier
     """)
 }
+
+// A subquery for the previous quote, if there's one, of the row that its statement calls `later`.
+// The statement also has to give it the `book`. It's one look in `quote_by_option`, however large
+// that is: it takes the entry just before `later`'s, and keeps it if it's the same option. Asked
+// for equal columns instead, Postgres may pick another index while the book is small, and keep that
+// plan as it grows.
+pub const quote_before_later: Sql = """
+  select * from (
+    select * from book
+    where (book.underlying, book.kind, book.strike, book.expiry, book.quoted_on)
+      < (later.underlying, later.kind, later.strike, later.expiry, later.quoted_on)
+    order by book.underlying desc, book.kind desc, book.strike desc, book.expiry desc,
+      book.quoted_on desc, book.id desc limit 1) nearest
+  where (nearest.underlying, nearest.kind, nearest.strike, nearest.expiry)
+    = (later.underlying, later.kind, later.strike, later.expiry)
+  """

@@ -2,9 +2,8 @@
 import sql { Row }
 import ./terms { Finite, Positive }
 
-// A firm quote, which expires `days` after the day that it was quoted. Whether it's stale has no
-// part in an estimate.
-pub data Point is Row { id: Int, days: Int, strike: Positive, volatility: Finite, is_stale: Bool }
+// A firm quote, which expires `days` after the day that it was quoted.
+pub data Point is Row { id: Int, days: Int, strike: Positive, volatility: Finite }
 
 pub data Estimate { volatility: F64, used: List<Point>, is_extrapolated: Bool }
 

@@ -1,7 +1,7 @@
 const points: List<Point> = [
-  Point { id: 1, days: 365, strike: 100.0, volatility: 0.2, is_stale: false },
-  Point { id: 2, days: 365, strike: 80.0, volatility: 0.3, is_stale: false },
-  Point { id: 3, days: 73, strike: 100.0, volatility: 0.4, is_stale: false },
+  Point { id: 1, days: 365, strike: 100.0, volatility: 0.2 },
+  Point { id: 2, days: 365, strike: 80.0, volatility: 0.3 },
+  Point { id: 3, days: 73, strike: 100.0, volatility: 0.4 },
 ]
 
 fn shown(days: Int, strike: Positive) -> Text {
@@ -38,9 +38,9 @@ test "quotes that all have one volatility give exactly that one" {
 
 test "the remotest strikes and expiries are weighed as any others are" {
   remote: List<Point> = [
-    Point { id: 1, days: 1, strike: 5e-324, volatility: 0.2, is_stale: false },
-    Point { id: 2, days: 1, strike: F64.max_value(), volatility: 1000.0, is_stale: false },
-    Point { id: 3, days: 3_000_001, strike: 1.0, volatility: 0.4, is_stale: false },
+    Point { id: 1, days: 1, strike: 5e-324, volatility: 0.2 },
+    Point { id: 2, days: 1, strike: F64.max_value(), volatility: 1000.0 },
+    Point { id: 3, days: 3_000_001, strike: 1.0, volatility: 0.4 },
   ]
 
   expect estimate(remote, 1, F64.max_value() / 2.0)?.volatility is some(mid)
