@@ -1,12 +1,13 @@
 // The implied volatility desk: an HTTP service that keeps a team's option quotes in Postgres, with
 // the volatility that each implies. Any number of copies can share the database.
 //
-// A quote's terms (terms.stet) give a price curve (pricing.stet), which solver.stet searches.
-// book.stet saves the result, access.stet says who reaches which rows, and database.stet has the
-// tables. previous.stet finds the same option's earlier quote. To mark a position, neighbors.stet
-// finds the firm quotes around it and says which are stale, and surface.stet estimates its
-// volatility from them. upgrade.stet checks what earlier releases solved, turns.stet shares the
-// database out among analysts, and the other modules are routes.
+// A quote's terms (terms.stet) give a price curve (pricing.stet), which solver.stet searches, and
+// rounding.stet says how far floats may have put that curve off. book.stet saves the result,
+// access.stet says who reaches which rows, and database.stet has the tables. previous.stet finds
+// the same option's earlier quote. To mark a position, neighbors.stet finds the firm quotes around
+// it and says which are stale, and surface.stet estimates its volatility from them. upgrade.stet
+// checks what earlier releases solved, turns.stet shares the database out among analysts, and the
+// other modules are routes.
 // NOTES.md lists the rules that must always hold.
 
 import cores

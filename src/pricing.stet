@@ -1,14 +1,15 @@
 // The Black-Scholes-Merton price of a European option, as a function of its volatility.
 import math { pi, tau }
 import extra/dual { Elementary }
+import ./rounding { Rounding }
 import ./terms { Terms }
 
 // From here on, the price of an option with a day or more to run equals its upper bound to the last
 // digit of a float.
 pub const max_volatility = 2000.0
 
-// Up to here, the price equals its intrinsic value in the same way. Much below it, the formula's
-// width would round to 0, and at the money it would divide 0 by that.
+// Up to here, the price equals its intrinsic value in the same way. Much below it, the gap between
+// d1 and d2 would round to 0, and at the money the formula would divide 0 by that.
 const min_volatility = 1e-300
 
 // One option's price curve. It rises from `lower_bound` at no volatility to `upper_bound`.
@@ -23,20 +24,13 @@ pub type Curve {
   rounding: Rounding,
 }
 
-// The most that floats can have put a curve's prices off by.
-type Rounding {
-  of_intrinsic: F64,
-  share_of_legs: F64,  // from discounting, and from erfc
-  underflow: F64,      // from a discount factor or a probability too small to have all its digits
-}
-
 // The curve means nothing unless the option expires after it was quoted, and `is_in_range`.
 pub fn Curve.of(terms: Terms) -> Curve {
   claim if result.is_in_range() { 0.0 <= result.lower_bound <= result.upper_bound <= 1e100 }
 
   years = F64(terms.expiry.day_number() - terms.quoted_on.day_number()) / 365.0
-  (carry, interest) = (terms.dividend_yield * years, terms.rate * years)
-  (spot_now, strike_now) = (terms.spot * (-carry).exp(), terms.strike * (-interest).exp())
+  spot_now = terms.spot * (-(terms.dividend_yield * years)).exp()
+  strike_now = terms.strike * (-(terms.rate * years)).exp()
   (received, paid) = match terms.kind {
     :call => (spot_now, strike_now)
     :put => (strike_now, spot_now)
@@ -44,36 +38,15 @@ pub fn Curve.of(terms: Terms) -> Curve {
 
   // Deep in the money, a fair price equals the intrinsic value to its last digit. So the bound is
   // lowered by what rounding can have added to it, or many such prices would be rejected.
-  share = F64.epsilon() * (8.0 + 2.0 * (carry.abs() + interest.abs()))
-  allowance = received * share
-
-  // The allowance is never negative or NaN, so the bounds are numbers, and in order.
-  prove -1e8 <= years <= 1e8
-  prove not carry.is_nan() and not interest.is_nan()
-  prove 8.0 + 2.0 * (carry.abs() + interest.abs()) >= 8.0
-  prove share >= 1e-15
-  prove if 1e-100 <= received <= 1e100 { allowance >= 0.0 }
-
-  underflow = 1e-322 * max(max(terms.spot, terms.strike), max(max(received, paid), 1.0))
-
-  // The intrinsic value is exact if nothing was discounted, if equal amounts were discounted alike,
-  // or if it's plainly 0.
-  is_alike = terms.rate == terms.dividend_yield
-  is_exact = (is_alike and (terms.rate == 0.0 or terms.spot == terms.strike))
-    or received + allowance + underflow < paid
-
+  allowances = Rounding.of(terms, years, received, paid)
   Curve {
-    lower_bound: max(received - paid - allowance, 0.0),
+    lower_bound: max(received - paid - allowances.of_difference, 0.0),
     intrinsic: max(received - paid, 0.0),
     upper_bound: received,
     smaller: min(received, paid),
     larger: max(received, paid),
     years,
-    rounding: Rounding {
-      of_intrinsic: if is_exact { 0.0 } else { allowance + underflow },
-      share_of_legs: share,
-      underflow,
-    },
+    rounding: allowances,
   }
 }
 
@@ -110,22 +83,28 @@ pub fn Curve.time_value<T: Elementary>(self, volatility: T) -> T {
 // two terms can all but cancel, so this is their difference in closed form.
 pub fn Curve.vega_at(self, volatility: F64) -> F64 {
   if volatility <= min_volatility { return 0.0 }
-  width = volatility * (@years / 2.0).sqrt()
-  near = @log_distance() / (width * 2.0) - width * 0.5
-  @smaller * (@years / tau).sqrt() / 100.0 * (-near * near).exp()
+  (z1, _) = @z1_and_gap(volatility)
+  @smaller * (@years / tau).sqrt() / 100.0 * (-z1 * z1).exp()
 }
 
-// The formula's two terms, N(d1) * smaller and N(d2) * larger, where N(d) is erfc(-d / √2) / 2.
+// The formula's two terms, N(d1) * smaller and N(d2) * larger.
 fn Curve.expected_legs<T: Elementary>(self, volatility: T) -> (T, T) {
-  width = volatility * (@years / 2.0).sqrt()
-  near = @log_distance() / (width * 2.0) - width * 0.5
-  far = near + width
+  (z1, gap) = @z1_and_gap(volatility)
+  z2 = z1 + gap
 
   // Far from the money the terms all but cancel, and what's left hangs on the last digits of
-  // `width`. So the ones that `far` lost are put back, along erfc's slope.
-  lost = width - (far - near)
-  far_tail = far.erfc() - lost * (-far * far).exp() * (2.0 / pi.sqrt())
-  (near.erfc() * (0.5 * @smaller), far_tail * (0.5 * @larger))
+  // `gap`. So the ones that `z2` lost are put back, along erfc's slope.
+  lost = gap - (z2 - z1)
+  tail = z2.erfc() - lost * (-z2 * z2).exp() * (2.0 / pi.sqrt())
+  (z1.erfc() * (0.5 * @smaller), tail * (0.5 * @larger))
+}
+
+// The textbook's d1 is ln(smaller / larger) / s + s / 2, where s is volatility * √years, and its d2
+// is d1 - s. N(d) is erfc(-d / √2) / 2, so the code works with z1 = -d1 / √2 and z2 = -d2 / √2. The
+// gap is z2 - z1, which is s / √2.
+fn Curve.z1_and_gap<T: Elementary>(self, volatility: T) -> (T, T) {
+  gap = volatility * (@years / 2.0).sqrt()
+  (@log_distance() / (gap * 2.0) - gap * 0.5, gap)
 }
 
 // A volatility to start a search from. Both estimates are too low, and that's the side from which
