@@ -93,7 +93,9 @@ pub fn among(candidates: [Quote], quotes: [Quote]) -> List<WithPrevious> {
   })
 }
 
-// In this order, each option's quotes are together, and go by day.
+// In this order, each option's quotes are together, and go by day. That's all that `among` needs,
+// so it doesn't have to be the order of `quote_by_option`. The strike is first because it's quick
+// to compare and most often differs, where a batch's underlyings tend to be one and the same text.
 fn place_of(terms: Terms) -> (F64, Int, Day, Str, Day) {
   (terms.strike, Int(terms.kind), terms.expiry, Str(terms.underlying), terms.quoted_on)
 }
