@@ -10,7 +10,7 @@ import server/db { Page }
 import server/db_query { column }
 import server/http { Request, SignedIn }
 import server/verbs { Verbs }
-import ./access
+import ./access { Quotes }
 import ./book { Quote, Reason, Status }
 import ./terms { Kind, Symbol }
 import ./turns
@@ -115,13 +115,36 @@ fn refuse_if_never(field: Str, value: filters.Value) {
   fail error.with_field(error.bad_request(why), "filter")
 }
 
-const optional_fields: List<Text> = ["volatility", "reason", "lower_bound", "upper_bound", "vega"]
+// A field that a search can name. It's optional if some quotes have no value in it.
+data Field { column: db_query.FieldOf<Quotes>, is_optional: Bool = false }
+
+const fields: List<Field> = [
+  Field { column: column("id", :int) },
+  Field { column: column("underlying", :text) },
+  Field { column: column("kind", :text) },
+  Field { column: column("strike", :float) },
+  Field { column: column("expiry", :date) },
+  Field { column: column("quoted_on", :date) },
+  Field { column: column("spot", :float) },
+  Field { column: column("rate", :float) },
+  Field { column: column("dividend_yield", :float) },
+  Field { column: column("price", :float) },
+  Field { column: column("status", :text) },
+  Field { column: column("volatility", :float), is_optional: true },
+  Field { column: column("reason", :text), is_optional: true },
+  Field { column: column("lower_bound", :float), is_optional: true },
+  Field { column: column("upper_bound", :float), is_optional: true },
+  Field { column: column("iterations", :int) },
+  Field { column: column("tick", :float) },
+  Field { column: column("vega", :float), is_optional: true },
+  Field { column: column("firm", :bool) },
+]
 
 // A quote with no value comes last, whichever way its field is sorted. Asking that of a field that
 // always has a value would keep Postgres from using its index.
 fn Search.order(self) -> List<filters.Sort> {
   filters.parse_sort(@sort).map(key => {
-    is_optional = key.path.any(name => optional_fields.has(name))
+    is_optional = fields.any(field => field.is_optional and key.path.has(field.column.name))
     filters.Sort { ..key, null_is_smallest: key.descending and is_optional }
   })
 }
@@ -131,27 +154,7 @@ fn quote_table(caller: SignedIn<Text>) -> db_query.Table {
 
   db_query.table(
     access.book(caller),
-    fields: [
-      column("id", :int),
-      column("underlying", :text),
-      column("kind", :text),
-      column("strike", :float),
-      column("expiry", :date),
-      column("quoted_on", :date),
-      column("spot", :float),
-      column("rate", :float),
-      column("dividend_yield", :float),
-      column("price", :float),
-      column("status", :text),
-      column("volatility", :float),
-      column("reason", :text),
-      column("lower_bound", :float),
-      column("upper_bound", :float),
-      column("iterations", :int),
-      column("tick", :float),
-      column("vega", :float),
-      column("firm", :bool),
-    ],
+    fields: fields.map(field => copy field.column),
     rule: filters.everything(),
   )
 }
