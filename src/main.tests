@@ -42,7 +42,7 @@ test "analysts share the book and nothing else, and strangers reach nothing" {
   ])
 }
 
-// Filters are numbered across the team, so a new one's id counts the others' (see NOTES.md).
+// Filters are numbered across the team, so a new one's id counts the others' (see README.md).
 test "nobody else can tell that an analyst has a filter or a key, but by a new filter's id" {
   set_time_limit(10m)
   two_worlds.run(with_server, except: ["POST /filters"], worlds => {
